@@ -1,7 +1,8 @@
 // Reads a line as a command. Every number's range is checked here.
 import ./tower { Tap }
+import ./units { Angle, Tenths }
 
-pub type Command = describe_tap(Tap)
+pub type Command = describe_tap(Tap) | show_limit(Angle)
 
 pub type ParseError = unknown_command | bad_argument(usage: Text)
 
@@ -11,6 +12,7 @@ pub fn parse(line: [u8]) -> Command {
   arguments = words[1..]
   match verb {
     "tap" => :describe_tap(parse_tap(arguments))
+    "limit" => :show_limit(parse_angle(arguments))
     else => fail ParseError.unknown_command
   }
 }
@@ -18,4 +20,14 @@ pub fn parse(line: [u8]) -> Command {
 fn parse_tap(arguments: [Str]) -> Tap {
   if arguments is [word] and tower.find_tap(word) is some(tap) { return tap }
   fail ParseError.bad_argument("give a tap from N1A to W6D")
+}
+
+fn parse_angle(arguments: [Str]) -> Angle {
+  if parse_tenths(arguments) is some(tenths) and Angle.of(tenths) is some(angle) { return angle }
+  fail ParseError.bad_argument("give an angle from 0 to 359.9 degrees, in steps of 0.1")
+}
+
+fn parse_tenths(arguments: [Str]) -> Int? {
+  [word] = arguments else return none
+  (try Tenths.read(word)).units
 }

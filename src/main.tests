@@ -20,6 +20,14 @@ test "a tap is described" with scenarios {
   })
 }
 
+test "the speed limit depends on the angle" with scenarios {
+  with_server(() => {
+    expect ask("limit 0") == "ok angle=0.0 limit=22.3"
+    expect ask("limit 22.5") == "ok angle=22.5 limit=23.1"
+    expect ask("limit 270") == "ok angle=270.0 limit=30.0"
+  })
+}
+
 test "a bad argument or a blank line leaves the connection open" with scenarios {
   with_server(() => {
     expect ask("tap N9Z") == "error bad_argument give a tap from N1A to W6D"

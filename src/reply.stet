@@ -1,6 +1,8 @@
 // The wording of replies. Each is one line: `ok` and some fields, or else a code and a reason.
 import ./command { ParseError }
+import ./strength
 import ./tower { Tap }
+import ./units { Angle, Tenths }
 
 pub fn parse_error(error: ParseError) -> Text {
   match error {
@@ -19,6 +21,10 @@ pub fn tap_description(tap: Tap) -> Text {
   ]
 
   "ok {fields.join(" ")}"
+}
+
+pub fn limit(angle: Angle) -> Text {
+  "ok angle={Tenths.units(angle)} limit={Tenths.units(strength.speed_limit(angle))}"
 }
 
 fn tap_names(taps: [Tap]) -> Text {

@@ -33,6 +33,7 @@ pub fn handle_connection(edit connection: Connection) {
 fn run(request: Command) -> Text {
   match request {
     :describe_tap(tap) => reply.tap_description(tap)
+    :show_limit(angle) => reply.limit(angle)
   }
 }
 

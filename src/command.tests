@@ -1,0 +1,22 @@
+test "an angle is read exactly, or not at all" {
+  expect parse("limit 359.9") == :show_limit(3599)
+  expect parse("  limit\t0 ") == :show_limit(0)
+  expect parse("limit {each("100.00", "1e2")}") == :show_limit(1000)
+  word = each(
+    "",
+    "360",
+    "-0.1",
+    "1.25",
+    "1e999999999999",
+    "1e-2",
+    "nan",
+    "north",
+    "1 2",
+    "99999999999999999999",
+  )
+  expect parse("limit {word}") fails :bad_argument(_)
+}
+
+test "no line makes the parser panic" (line: List<u8>) {
+  _ = parse(line) catch _ {}
+}

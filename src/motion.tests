@@ -1,0 +1,58 @@
+import ./pattern
+
+fn settled_on(speed: Speed, angle: Angle) -> Motion {
+  Motion.at_rest().redirected(0, Setting { speed, angle })
+}
+
+const later = 100_000
+
+test "the table turns before the fan speeds up" {
+  motion = settled_on(200, 900)
+  expect motion.at(4500) == Setting { speed: 0, angle: 450 }
+  expect motion.at(14_000) == Setting { speed: 100, angle: 900 }
+  expect motion.settled_at() == 9000 + 10_000 + 3000
+}
+
+test "a turn goes the shorter way, through north if need be" {
+  motion = settled_on(100, 3500).redirected(later, Setting { speed: 100, angle: 100 })
+  expect motion.at(later + 1000) == Setting { speed: 100, angle: 0 }
+  expect motion.settled_at() == later + 2000 + 3000
+}
+
+test "the fan slows for a turn through a weaker angle, and no more than it has to" {
+  motion = settled_on(300, 900).redirected(later, Setting { speed: 300, angle: 2700 })
+  slowed = later + (300 - 223) * 50
+  expect motion.at(slowed) == Setting { speed: 223, angle: 900 }
+  expect motion.at(slowed + 9000) == Setting { speed: 223, angle: 1800 }
+  expect motion.at(2 * later) == Setting { speed: 300, angle: 2700 }
+}
+
+test "a turn waits for a fan that is still slowing" {
+  slowing = settled_on(300, 900).redirected(later, Setting { speed: 100, angle: 900 })
+  motion = slowing.redirected(later + 50, Setting { speed: 100, angle: 0 })
+  expect motion.at(later + 5000) == Setting { speed: 200, angle: 900 }
+}
+
+test "the limit itself is accepted, and one step more isn't" {
+  expect settled_on(223, 0).target.speed == 223
+  expect settled_on(224, 0) fails Overload { .. }
+}
+
+test "repeating a request changes nothing" {
+  motion = settled_on(100, 300)
+  expect motion.redirected(each(0, 1234, later), motion.target) == motion
+}
+
+// This goes by the pattern's own force, and not by the table of limits that the claims use.
+test "no run of requests puts more than 30 N on the model" (requests: List<(Setting, u16)>) {
+  var motion = Motion.at_rest(), now = 0
+  for (target, pause_ms) in requests.first_items(5) {
+    if target.speed <= speed_limit(target.angle) { motion = motion.redirected(now, target) }
+    for time in now..now + pause_ms by 500 {
+      actual = motion.at(time)
+      expect pattern.true_loads(actual.speed, actual.angle).force_newtons() <= 30.0
+    }
+
+    now += pause_ms
+  }
+}
