@@ -1,8 +1,14 @@
 // Reads a line as a command. Every number's range is checked here.
 import ./tower { Tap }
-import ./units { Angle, Tenths }
+import ./units { Angle, Speed, Tenths }
 
-pub type Command = describe_tap(Tap) | show_limit(Angle)
+pub type Command =
+  | describe_tap(Tap)
+  | show_limit(Angle)
+  | status
+  | set_speed(Speed)
+  | set_angle(Angle)
+  | wait
 
 pub type ParseError = unknown_command | bad_argument(usage: Text)
 
@@ -13,8 +19,20 @@ pub fn parse(line: [u8]) -> Command {
   match verb {
     "tap" => :describe_tap(parse_tap(arguments))
     "limit" => :show_limit(parse_angle(arguments))
+    "status" => without_arguments(:status, arguments)
+    "speed" => :set_speed(parse_speed(arguments))
+    "angle" => :set_angle(parse_angle(arguments))
+    "wait" => without_arguments(:wait, arguments)
     else => fail ParseError.unknown_command
   }
+}
+
+fn without_arguments(command: Command, arguments: [Str]) -> Command {
+  if not arguments.is_empty() {
+    fail ParseError.bad_argument("give nothing after the command")
+  }
+
+  command
 }
 
 fn parse_tap(arguments: [Str]) -> Tap {
@@ -25,6 +43,11 @@ fn parse_tap(arguments: [Str]) -> Tap {
 fn parse_angle(arguments: [Str]) -> Angle {
   if parse_tenths(arguments) is some(tenths) and Angle.of(tenths) is some(angle) { return angle }
   fail ParseError.bad_argument("give an angle from 0 to 359.9 degrees, in steps of 0.1")
+}
+
+fn parse_speed(arguments: [Str]) -> Speed {
+  if parse_tenths(arguments) is some(tenths) and Speed.of(tenths) is some(speed) { return speed }
+  fail ParseError.bad_argument("give a speed from 0 to 30 m/s, in steps of 0.1")
 }
 
 fn parse_tenths(arguments: [Str]) -> Int? {

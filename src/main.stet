@@ -2,9 +2,12 @@
 
 import cli
 import net
+import shared_state
 import tasks
 import server/listener
-import ./talk
+import ./talk { Shared }
+import ./tunnel { Tunnel }
+import ./tunnel_clock { TunnelClock }
 
 data Options is cli.Cli {
   listen: net.Address,  // where scripts connect
@@ -13,13 +16,16 @@ data Options is cli.Cli {
 // The exit code is 2 for a bad option, and 1 for any other failure.
 fn main() {
   Options { listen: address } = cli.read<Options>("wind-tunnel")
-  has_listened = listener.serve(
-    address.host,
-    address.port,
-    talk.options,
-    port => Console.line("listening on {address.line_with_port(port)}"),
-    connection => talk.handle_connection(edit connection),
-    talk.send_goodbye,
-  )
-  if not has_listened { tasks.quit(1) }
+  clock = TunnelClock.start()
+  with Shared = shared_state.new(Tunnel.new()) {
+    has_listened = listener.serve(
+      address.host,
+      address.port,
+      talk.options,
+      port => Console.line("listening on {address.line_with_port(port)}"),
+      connection => talk.handle_connection(edit connection, clock),
+      talk.send_goodbye,
+    )
+    if not has_listened { tasks.quit(1) }
+  }
 }

@@ -1,6 +1,7 @@
 // These tests run the real main on a simulated network and clock, so a wait takes no time and a
 // race can be repeated.
-import server/scenarios { checkpoint, send_sigterm, write_bytes, write_bytes_until }
+import tasks
+import server/scenarios { checkpoint, send_sigterm, wait, write_bytes, write_bytes_until }
 
 fn with_server(scenario: fn()) {
   scenarios.run(main, settings: ["--listen", "127.0.0.1:8090"], scenario)
@@ -28,6 +29,49 @@ test "the speed limit depends on the angle" with scenarios {
   })
 }
 
+test "the fan and the table take time to get there" with scenarios {
+  with_server(() => {
+    expect ask("angle 45") == "ok speed=0.0 angle=45.0 settles_in=7.5"
+    expect ask("wait") == "ok speed=0.0 angle=45.0"
+    expect ask("speed 12") == "ok speed=12.0 angle=45.0 settles_in=9.0"
+    wait(1900ms)  // `ask` has already taken 100 ms.
+    expect ask("status")
+      == "ok speed=4.0 angle=45.0 target_speed=12.0 target_angle=45.0 settles_in=7.0"
+  })
+}
+
+test "an overload is refused whichever of speed and angle comes last" with scenarios {
+  with_server(() => {
+    refusal = "refused overload 28.0 m/s is over the limit of 22.3 m/s at 0.0 degrees"
+    expect ask("speed 28") == refusal
+    expect ask("angle 90").starts_with("ok ")
+    expect ask("speed 28").starts_with("ok ")
+    expect ask("angle 0") == refusal
+    expect ask("wait") == "ok speed=28.0 angle=90.0"
+    expect ask("speed 30.1") == "error bad_argument give a speed from 0 to 30 m/s, in steps of 0.1"
+  })
+}
+
+test "two scripts can't make an overload between them" with scenarios {
+  with_server(() => {
+    expect ask("angle 90").starts_with("ok ")
+    lines = ["speed 28\n", "angle 0\n"]
+    replies = simulate(only: [], () => tasks.map_index(2, i => exchange("script-{i}", lines[i])))
+    expect replies.count(reply => reply.starts_with("ok ")) == 1
+    expect replies.count(reply => reply.starts_with("refused overload ")) == 1
+  })
+}
+
+test "a wait follows another script's change" with scenarios {
+  with_server(() => {
+    expect ask("speed 10").starts_with("ok ")
+    expect write_bytes("waiter", "wait\n", 7s).bytes() == ""
+    expect ask("speed 20").starts_with("ok ")
+    expect write_bytes("waiter", "", 7s).bytes() == ""
+    expect exchange("waiter", "") == "ok speed=20.0 angle=0.0"
+  })
+}
+
 test "a bad argument or a blank line leaves the connection open" with scenarios {
   with_server(() => {
     expect ask("tap N9Z") == "error bad_argument give a tap from N1A to W6D"
@@ -47,12 +91,15 @@ test "an unknown command or a long line closes the connection" with scenarios {
   })
 }
 
-test "a shutdown doesn't wait for an idle client" with scenarios {
+test "a shutdown doesn't wait for a client that is idle or waiting" with scenarios {
   with_server(() => {
     expect ask("tap N1A").starts_with("ok ")
+    expect ask("speed 20").starts_with("ok ")
+    expect write_bytes("waiter", "wait\n", 1s).bytes() == ""
     since = checkpoint()
     send_sigterm()
     expect since.exit_codes() == [0]
     expect checkpoint().at - since.at < 1000
+    expect exchange("waiter", "") == "error shutting_down the server is stopping"
   })
 }

@@ -1,8 +1,10 @@
 // The wording of replies. Each is one line: `ok` and some fields, or else a code and a reason.
 import ./command { ParseError }
+import ./motion { Setting }
 import ./strength
 import ./tower { Tap }
-import ./units { Angle, Tenths }
+import ./tunnel { Refusal, Tunnel }
+import ./units { Angle, Tenths, Time }
 
 pub fn parse_error(error: ParseError) -> Text {
   match error {
@@ -10,6 +12,32 @@ pub fn parse_error(error: ParseError) -> Text {
     :bad_argument(usage) => "error bad_argument {usage}"
   }
 }
+
+pub fn refusal(reason: Refusal) -> Text {
+  match reason {
+    :overload(Setting { speed, angle }) => "refused overload {Tenths.units(speed)} m/s is over the "
+      + "limit of {Tenths.units(strength.speed_limit(angle))} m/s at {Tenths.units(angle)} degrees"
+  }
+}
+
+pub fn status(state: Tunnel, now: Time) -> Text {
+  target = state.motion.target
+  fields: List<Text> = [
+    setting_fields(state.motion.at(now)),
+    "target_speed={Tenths.units(target.speed)}",
+    "target_angle={Tenths.units(target.angle)}",
+    "settles_in={seconds_until(state.motion.settled_at(), now)}",
+  ]
+
+  "ok {fields.join(" ")}"
+}
+
+// The reply to a request for a speed or an angle.
+pub fn accepted(state: Tunnel, now: Time) -> Text {
+  "ok {setting_fields(state.motion.target)} settles_in={seconds_until(state.motion.settled_at(), now)}"
+}
+
+pub fn settled(setting: Setting) -> Text { "ok {setting_fields(setting)}" }
 
 pub fn tap_description(tap: Tap) -> Text {
   fields: List<Text> = [
@@ -26,6 +54,13 @@ pub fn tap_description(tap: Tap) -> Text {
 pub fn limit(angle: Angle) -> Text {
   "ok angle={Tenths.units(angle)} limit={Tenths.units(strength.speed_limit(angle))}"
 }
+
+fn setting_fields(setting: Setting) -> Text {
+  "speed={Tenths.units(setting.speed)} angle={Tenths.units(setting.angle)}"
+}
+
+// This rounds up, so that it only shows 0.0 once the time has come.
+fn seconds_until(time: Time, now: Time) -> Tenths { Tenths.units(max(time - now, 0).ceil_div(100)) }
 
 fn tap_names(taps: [Tap]) -> Text {
   if taps.is_empty() { "none" } else { taps.map(tap => tower.name(tap)).join(",") }

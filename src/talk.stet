@@ -1,10 +1,17 @@
 // Handles one connection: it reads each line, runs the command, and sends the reply.
 import net
+import shared_state { SharedState }
 import tasks
 import server/listener { Connection }
 import ./command { Command }
 import ./reply
+import ./tunnel { Refusal, Tunnel }
+import ./tunnel_clock { TunnelClock }
+import ./units { Time }
 
+pub shared port Shared = SharedState<Tunnel>
+
+const tunnel_changed = tasks.Notify.new()
 const max_line_size = 256
 
 pub const options: listener.Options = listener.Options {
@@ -12,7 +19,7 @@ pub const options: listener.Options = listener.Options {
   limits: tasks.Limits { cpu: :per_slice(10s), memory: 1 << 20 },
 }
 
-pub fn handle_connection(edit connection: Connection) {
+pub fn handle_connection(edit connection: Connection, clock: TunnelClock) {
   loop {
     connection.mark_idle()  // A shutdown doesn't wait for a connection that is between requests.
     line = connection.read_line(max_line_size)
@@ -26,14 +33,60 @@ pub fn handle_connection(edit connection: Connection) {
       continue
     }
 
-    connection.send("{run(request)}\n")
+    answer = run(edit connection, clock, request) catch Refusal(reason) { reply.refusal(reason) }
+    connection.send("{answer}\n")
   }
 }
 
-fn run(request: Command) -> Text {
+fn run(edit connection: Connection, clock: TunnelClock, request: Command) -> Text {
   match request {
     :describe_tap(tap) => reply.tap_description(tap)
     :show_limit(angle) => reply.limit(angle)
+    :status => shared_state.read(Shared, state => reply.status(state, clock.now()))
+    :set_speed(speed) => change(clock, (state, now) => {
+      state.set_speed(now, speed)
+      reply.accepted(state, now)
+    })
+    :set_angle(angle) => change(clock, (state, now) => {
+      state.set_angle(now, angle)
+      reply.accepted(state, now)
+    })
+    :wait => reply.settled(
+      wait_for(edit connection, clock, state => state.motion.settled_at()).motion.target
+    )
+  }
+}
+
+// The clock is read inside the change, so that changes happen in the order of their times.
+fn change<R: Owned>(clock: TunnelClock, apply: pure fn(edit Tunnel, Time) -> R fails Refusal) -> R {
+  shared_state.change(Shared, (state, tx) => {
+    tx.wake_all(tunnel_changed)
+    apply(edit state, clock.now())
+  })
+}
+
+// Waits until the time that `due` gives, which may move as the tunnel changes. Returns the tunnel
+// as it was then.
+fn wait_for(
+  edit connection: Connection,
+  clock: TunnelClock,
+  due: pure fn(Tunnel) -> Time,
+) -> Tunnel {
+  connection.flush()
+  loop {
+    state = shared_state.read(Shared, current => current)
+    time = due(state)
+    left = clock.until(time)
+    if left <= 0s { return state }
+    if listener.is_draining() { fail listener.EndReason.draining }
+
+    // A shutdown doesn't end this wait, so it's kept short. A client that has closed its sending
+    // side may still be reading, so that doesn't end the command either.
+    _ = connection.wait_for(
+      tunnel_changed,
+      min(left, 500ms),
+      () => shared_state.read(Shared, due) != time,
+    )
   }
 }
 
@@ -42,6 +95,7 @@ pub fn send_goodbye(socket: net.Conn, reason: listener.EndReason) {
   match reason {
     :full => _ = Net.write(socket, "error full there are too many connections\n")
     :too_long => _ = Net.write(socket, "error too_long a line can have {max_line_size} bytes\n")
-    :draining | :idle | :stopped(_) | :closed | :aborted => {}
+    :draining => _ = Net.write(socket, "error shutting_down the server is stopping\n")
+    :idle | :stopped(_) | :closed | :aborted => {}
   }
 }
