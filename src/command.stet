@@ -9,6 +9,7 @@ pub type Command =
   | set_speed(Speed)
   | set_angle(Angle)
   | wait
+  | zero
 
 pub type ParseError = unknown_command | bad_argument(usage: Text)
 
@@ -23,6 +24,7 @@ pub fn parse(line: [u8]) -> Command {
     "speed" => :set_speed(parse_speed(arguments))
     "angle" => :set_angle(parse_angle(arguments))
     "wait" => without_arguments(:wait, arguments)
+    "zero" => without_arguments(:zero, arguments)
     else => fail ParseError.unknown_command
   }
 }

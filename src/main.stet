@@ -11,13 +11,14 @@ import ./tunnel_clock { TunnelClock }
 
 data Options is cli.Cli {
   listen: net.Address,  // where scripts connect
+  seed: Int = 1,        // decides the sensors' drift and the turbulence
 }
 
 // The exit code is 2 for a bad option, and 1 for any other failure.
 fn main() {
-  Options { listen: address } = cli.read<Options>("wind-tunnel")
+  Options { listen: address, seed } = cli.read<Options>("wind-tunnel")
   clock = TunnelClock.start()
-  with Shared = shared_state.new(Tunnel.new()) {
+  with Shared = shared_state.new(Tunnel.new(seed)) {
     has_listened = listener.serve(
       address.host,
       address.port,

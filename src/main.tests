@@ -37,6 +37,7 @@ test "the fan and the table take time to get there" with scenarios {
     wait(1900ms)  // `ask` has already taken 100 ms.
     expect ask("status")
       == "ok speed=4.0 angle=45.0 target_speed=12.0 target_angle=45.0 settles_in=7.0"
+        + " air=moving zero_expires_in=none"
   })
 }
 
@@ -69,6 +70,23 @@ test "a wait follows another script's change" with scenarios {
     expect ask("speed 20").starts_with("ok ")
     expect write_bytes("waiter", "", 7s).bytes() == ""
     expect exchange("waiter", "") == "ok speed=20.0 angle=0.0"
+  })
+}
+
+test "zeroing is refused from when the fan is started until the air has died down" with scenarios {
+  with_server(() => {
+    refusal = "refused air_moving set the speed to 0 and wait before zeroing"
+    expect ask("zero") == "ok zero_expires_in=600.0"
+    expect ask("speed 10").starts_with("ok ")
+    expect ask("zero") == refusal
+    expect ask("wait").starts_with("ok ")
+    expect ask("speed 0").starts_with("ok ")
+    wait(6s)
+    expect ask("status").starts_with("ok speed=0.0 ")
+    expect ask("zero") == refusal
+    expect ask("wait").starts_with("ok ")
+    expect ask("zero") == "ok zero_expires_in=600.0"
+    expect ask("status").ends_with(" air=still zero_expires_in=599.9")
   })
 }
 

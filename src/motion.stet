@@ -19,10 +19,14 @@ pub type Motion {
   from: Setting,
   turning_speed: Speed,
   pub readonly target: Setting,
+  still_at: Time,  // when the air will have died down, if the target speed is zero
 }
   claim is_safe(@from) and is_safe(@target)
   claim @turning_speed <= @from.speed and @turning_speed <= @target.speed
   claim is_safe_to_turn(@from.angle, @target.angle, @turning_speed)
+  claim if @target.speed == 0 and @from.speed > 0 {
+    @still_at >= @started_at + @from.speed * ms_per_speed_step + settling_ms
+  }
 
 pub spec fn is_safe(setting: Setting) -> Bool { setting.speed <= speed_limit(setting.angle) }
 
@@ -32,7 +36,7 @@ spec fn is_safe_to_turn(from: Angle, to: Angle, speed: Speed) -> Bool {
 
 pub fn Motion.at_rest() -> Motion {
   rest = Setting { speed: 0, angle: 0 }
-  Motion { started_at: 0, from: rest, turning_speed: 0, target: rest }
+  Motion { started_at: 0, from: rest, turning_speed: 0, target: rest, still_at: 0 }
 }
 
 // Where the fan and the table really are.
@@ -74,10 +78,26 @@ fn Motion.arrives_at(self) -> Time {
 
 pub fn Motion.settled_at(self) -> Time { @arrives_at() + settling_ms }
 
+pub fn Motion.is_air_still(self, now: Time) -> Bool {
+  // The fan is off, and has been for three seconds. `redirected` covers the time before this move.
+  claim if result {
+    @target.speed == 0 and every time in max(now - 3000, 0)..=now { @at(time).speed == 0 }
+  }
+
+  @target.speed == 0 and now >= @still_at
+}
+
 // The move to a new target from wherever this one has got to.
 pub fn Motion.redirected(self, now: Time, target: Setting) -> Motion fails Overload {
   claim fails == not is_safe(target)
   claim if succeeds { result.target == target and result.at(now) == @at(now) }
+
+  // No request makes moving air count as still in under three seconds.
+  claim if succeeds {
+    every time: Time {
+      if time < now + 3000 and result.is_air_still(time) { @is_air_still(time) }
+    }
+  }
 
   if target.speed > speed_limit(target.angle) { fail Overload { setting: target } }
 
@@ -86,7 +106,11 @@ pub fn Motion.redirected(self, now: Time, target: Setting) -> Motion fails Overl
 
   from = @at(now)
   turning_speed = min(min(from.speed, target.speed), lowest_limit(from.angle, target.angle))
-  Motion { started_at: now, from, turning_speed, target }
+
+  // Turning the table doesn't stir the air.
+  was_off = @target.speed == 0 and from.speed == 0
+  still_at = if was_off { @still_at } else { now + from.speed * ms_per_speed_step + settling_ms }
+  Motion { started_at: now, from, turning_speed, target, still_at }
 }
 
 fn lowest_limit(from: Angle, to: Angle) -> Speed {

@@ -43,6 +43,13 @@ test "repeating a request changes nothing" {
   expect motion.redirected(each(0, 1234, later), motion.target) == motion
 }
 
+test "the air is still three seconds after the fan stops, even if the table then turns" {
+  var motion = settled_on(100, 0).redirected(later, Setting { speed: 0, angle: 0 })
+  motion = motion.redirected(later + each(0, 1000, 5000, 7999), Setting { speed: 0, angle: 1800 })
+  expect not motion.is_air_still(later + 7999)
+  expect motion.is_air_still(later + 8000)
+}
+
 // This goes by the pattern's own force, and not by the table of limits that the claims use.
 test "no run of requests puts more than 30 N on the model" (requests: List<(Setting, u16)>) {
   var motion = Motion.at_rest(), now = 0

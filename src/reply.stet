@@ -17,6 +17,7 @@ pub fn refusal(reason: Refusal) -> Text {
   match reason {
     :overload(Setting { speed, angle }) => "refused overload {Tenths.units(speed)} m/s is over the "
       + "limit of {Tenths.units(strength.speed_limit(angle))} m/s at {Tenths.units(angle)} degrees"
+    :air_moving => "refused air_moving set the speed to 0 and wait before zeroing"
   }
 }
 
@@ -27,6 +28,8 @@ pub fn status(state: Tunnel, now: Time) -> Text {
     "target_speed={Tenths.units(target.speed)}",
     "target_angle={Tenths.units(target.angle)}",
     "settles_in={seconds_until(state.motion.settled_at(), now)}",
+    "air={if state.motion.is_air_still(now) { "still" } else { "moving" }}",
+    zero_field(state, now),
   ]
 
   "ok {fields.join(" ")}"
@@ -36,6 +39,8 @@ pub fn status(state: Tunnel, now: Time) -> Text {
 pub fn accepted(state: Tunnel, now: Time) -> Text {
   "ok {setting_fields(state.motion.target)} settles_in={seconds_until(state.motion.settled_at(), now)}"
 }
+
+pub fn zeroed(state: Tunnel, now: Time) -> Text { "ok {zero_field(state, now)}" }
 
 pub fn settled(setting: Setting) -> Text { "ok {setting_fields(setting)}" }
 
@@ -57,6 +62,11 @@ pub fn limit(angle: Angle) -> Text {
 
 fn setting_fields(setting: Setting) -> Text {
   "speed={Tenths.units(setting.speed)} angle={Tenths.units(setting.angle)}"
+}
+
+fn zero_field(state: Tunnel, now: Time) -> Text {
+  expires_at = state.zero_expires_at() else return "zero_expires_in=none"
+  "zero_expires_in={seconds_until(expires_at, now)}"
 }
 
 // This rounds up, so that it only shows 0.0 once the time has come.

@@ -51,6 +51,10 @@ fn run(edit connection: Connection, clock: TunnelClock, request: Command) -> Tex
       state.set_angle(now, angle)
       reply.accepted(state, now)
     })
+    :zero => change(clock, (state, now) => {
+      state.take_zero(now)
+      reply.zeroed(state, now)
+    })
     :wait => reply.settled(
       wait_for(edit connection, clock, state => state.motion.settled_at()).motion.target
     )

@@ -1,13 +1,18 @@
 // The one tunnel that all connections share, and its rules. Each is given the time, and none waits.
 import ./motion { Motion, Setting }
+import ./scanner { Scanner, Zero }
 import ./strength
 import ./units { Angle, Speed, Time }
 
-pub type Refusal = overload(Setting)
+pub const zero_lifetime_ms = 10 * 60 * 1000
 
-pub type Tunnel { pub readonly motion: Motion }
+pub type Refusal = overload(Setting) | air_moving
 
-pub fn Tunnel.new() -> Tunnel { Tunnel { motion: Motion.at_rest() } }
+pub type Tunnel { pub readonly motion: Motion, scanner: Scanner, pub readonly zero: Zero? = none }
+
+pub fn Tunnel.new(seed: Int) -> Tunnel {
+  Tunnel { motion: Motion.at_rest(), scanner: Scanner { seed } }
+}
 
 pub fn Tunnel.set_speed(edit self, now: Time, speed: Speed) fails Refusal {
   claim fails == (speed > strength.speed_limit(old @motion.target.angle))
@@ -32,3 +37,14 @@ pub fn Tunnel.set_angle(edit self, now: Time, angle: Angle) fails Refusal {
 fn Tunnel.request(edit self, now: Time, target: Setting) fails Refusal {
   @motion = @motion.redirected(now, target) catch _ { fail Refusal.overload(target) }
 }
+
+pub fn Tunnel.take_zero(edit self, now: Time) fails Refusal {
+  claim fails == not (old @motion).is_air_still(now)
+  claim if fails { identical(self, old self) }
+  claim if succeeds { @zero is some(zero) and zero.taken_at == now }
+
+  if not @motion.is_air_still(now) { fail Refusal.air_moving }
+  @zero = @scanner.take_zero(now)
+}
+
+pub fn Tunnel.zero_expires_at(self) -> Time? { (try @zero).taken_at + zero_lifetime_ms }
