@@ -1,16 +1,19 @@
 // The pressure scanner. Each tap's sensor has a false reading of its own, which drifts.
 import math { tau }
 import random
+import ./motion { Setting }
+import ./pattern
 import ./tower { Tap, tap_count }
 import ./units { Pressure, Time }
 
+const ms_per_sample = 10
 const max_bias = 15.0  // Pa
 
 // The drift is a slow wave, which moves by at most 0.7 Pa in ten minutes.
 const drift_amplitude = 4.0  // Pa
 const drift_period_ms = 6 * 60 * 60 * 1000
 
-// The seed decides each sensor's bias and drift.
+// The seed decides each sensor's bias and drift, and the turbulence that it sees.
 pub data Scanner { seed: Int }
 
 // What each sensor read in still air.
@@ -23,6 +26,38 @@ pub fn Scanner.take_zero(self, now: Time) -> Zero {
   for tap in 0..tap_count { offsets[tap] = units.from_pascals(@offset(tap, now)) }
   Zero { taken_at: now, offsets }
 }
+
+// One tap's samples over a recording, with the zero taken off.
+pub data Trace { mean: Pressure, lowest: Pressure }
+
+pub fn Scanner.trace(self, tap: Tap, setting: Setting, zero: Zero, from: Time, to: Time) -> Trace {
+  require from < to
+
+  wind = pattern.wind_at(tap, setting.speed, setting.angle)
+  samples = (to - from).ceil_div(ms_per_sample)
+
+  // The first tap_count streams belong to the sensors' offsets.
+  var rng = random.stream(@seed, (from + 1) * tap_count + tap)
+
+  // A recording is so short that the drift during it is a straight line.
+  first_offset = @offset(tap, from)
+  drift_per_sample = (@offset(tap, to) - first_offset) / F64(samples)
+
+  var total = 0, lowest = Int.max_value()
+  for sample in 0..samples {
+    pressure = wind.mean + wind.deviation * gust(edit rng)
+    reading = units.from_pascals(pressure + first_offset + drift_per_sample * F64(sample))
+    zeroed = reading - zero.offsets[tap]
+    total += zeroed
+    lowest = min(lowest, zeroed)
+  }
+
+  Trace { mean: total / samples, lowest }
+}
+
+// A bell curve with a standard deviation of 1. Unlike a normal one it ends, at 3, so that no gust
+// is beyond the scanner's range.
+fn gust(edit rng: random.Rng) -> F64 { 2.0 * (rng.float() + rng.float() + rng.float()) - 3.0 }
 
 // What a sensor adds to the true pressure, in pascals.
 fn Scanner.offset(self, tap: Tap, now: Time) -> F64 {
