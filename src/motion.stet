@@ -14,8 +14,11 @@ pub data Setting { speed: Speed, angle: Angle }
 
 pub data Overload { setting: Setting }
 
+// The clock can't get this far, and saying so shows that a move's times don't overflow.
+type StartTime = Time where it <= 1 << 60
+
 pub type Motion {
-  started_at: Time,
+  started_at: StartTime,
   from: Setting,
   turning_speed: Speed,
   pub readonly target: Setting,

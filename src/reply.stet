@@ -18,6 +18,10 @@ pub fn refusal(reason: Refusal) -> Text {
     :overload(Setting { speed, angle }) => "refused overload {Tenths.units(speed)} m/s is over the "
       + "limit of {Tenths.units(strength.speed_limit(angle))} m/s at {Tenths.units(angle)} degrees"
     :air_moving => "refused air_moving set the speed to 0 and wait before zeroing"
+    :not_zeroed => "refused not_zeroed the sensors haven't been zeroed"
+    :zero_expired => "refused zero_expired the zero would be too old by the end of the recording"
+    :interrupted => "refused interrupted the tunnel was changed before the recording ended"
+    :isolated_tap(tap) => "refused isolated_tap {tower.name(tap)} and all its neighbors are blocked"
   }
 }
 

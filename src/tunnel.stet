@@ -2,13 +2,29 @@
 import ./motion { Motion, Setting }
 import ./scanner { Scanner, Zero }
 import ./strength
+import ./tower { Tap, tap_count }
 import ./units { Angle, Speed, Time }
 
 pub const zero_lifetime_ms = 10 * 60 * 1000
 
-pub type Refusal = overload(Setting) | air_moving
+pub type Refusal =
+  | overload(Setting)
+  | air_moving
+  | not_zeroed
+  | zero_expired
+  | interrupted
+  | isolated_tap(Tap)
 
-pub type Tunnel { pub readonly motion: Motion, scanner: Scanner, pub readonly zero: Zero? = none }
+pub type Tunnel {
+  pub readonly motion: Motion,
+  pub readonly scanner: Scanner,
+  pub readonly zero: Zero? = none,
+  pub readonly blocked: [Bool; tap_count] = [false; tap_count],
+
+  // A recording is interrupted if the tunnel differs from when it was asked for. Moves and zeros
+  // carry their times, and this count shows a tap that was blocked and then cleared.
+  tap_changes: Int = 0,
+}
 
 pub fn Tunnel.new(seed: Int) -> Tunnel {
   Tunnel { motion: Motion.at_rest(), scanner: Scanner { seed } }
@@ -48,3 +64,9 @@ pub fn Tunnel.take_zero(edit self, now: Time) fails Refusal {
 }
 
 pub fn Tunnel.zero_expires_at(self) -> Time? { (try @zero).taken_at + zero_lifetime_ms }
+
+pub fn Tunnel.set_blocked(edit self, tap: Tap, is_blocked: Bool) {
+  if @blocked[tap] == is_blocked { return }
+  @blocked[tap] = is_blocked
+  @tap_changes += 1
+}

@@ -1,0 +1,108 @@
+import ./pattern
+
+fn tap_named(name: Str) -> Tap { tower.find_tap(name) else panic("no such tap") }
+
+// A tunnel that was zeroed and then given this setting, all at time 0.
+fn running_at(speed: units.Speed, angle: units.Angle) -> Tunnel {
+  var state = Tunnel.new(1)
+  state.take_zero(0)
+  state.set_angle(0, angle)
+  state.set_speed(0, speed)
+  state
+}
+
+fn record(state: Tunnel, now: Time, seconds: Seconds) -> Report {
+  recording = schedule(state, now, seconds)
+  recording.finish(state, recording.ends_at)
+}
+
+test "a recording starts once the tunnel has settled" {
+  state = running_at(100, 0)
+  expect schedule(state, 0, 5).due(state) == 5000 + 3000 + 5000
+  expect schedule(state, 20_000, 5).due(state) == 25_000
+}
+
+test "a recording needs a zero that lasts until it ends" {
+  expect schedule(Tunnel.new(1), 0, 5) fails :not_zeroed
+  var state = running_at(100, 0)
+  expect schedule(state, 595_000, 5).ends_at == 600_000
+  expect schedule(state, 595_001, 5) fails :zero_expired
+
+  // The time that it has to wait counts too.
+  state.set_angle(590_000, 900)
+  expect schedule(state, 590_000, 5) fails :zero_expired
+}
+
+test "all around the compass, the loads are close to the pattern's own" {
+  angle = each(0..16) * 225
+  report = record(running_at(200, angle), 500_000, 10)
+  truth = pattern.true_loads(200, angle)
+  expect report.setting == Setting { speed: 200, angle }
+  expect report.substituted == []
+
+  // These are 0.1 N, of a force of 10 to 24 N, and 3 mN·m.
+  expect (report.loads.east_nn - truth.east_nn).abs() < 100_000_000
+  expect (report.loads.north_nn - truth.north_nn).abs() < 100_000_000
+  expect (report.loads.twist_nn_mm - truth.twist_nn_mm).abs() < 3_000_000_000
+}
+
+test "the peak suction is high up behind the corner that the wind grazes" {
+  peak = record(running_at(200, 100), 0, 30).peak
+  expect peak.tap == tap_named("E6A")
+  expect -600_000 < peak.pressure < -450_000
+}
+
+test "no measured tap dips below the peak" (speed: u8, angle: units.Angle) {
+  state = running_at(Int(speed) % 224, angle)
+  recording = schedule(state, 0, 1)
+  report = recording.finish(state, recording.ends_at)
+  lows = List.filled_by(
+    tap_count,
+    tap => state.scanner.trace(
+      tap, report.setting, recording.zero, recording.starts_at, recording.ends_at,
+    ).lowest,
+  )
+  expect lows.min() == report.peak.pressure
+  expect lows[report.peak.tap] == report.peak.pressure
+}
+
+test "a change interrupts a recording, even if it's undone" {
+  var state = running_at(100, 0)
+  recording = schedule(state, 20_000, 5)
+  state.set_speed(21_000, 110)
+  state.set_speed(21_000, 100)
+  expect recording.finish(state, 21_000) fails :interrupted
+}
+
+test "a refused or repeated request doesn't interrupt a recording" {
+  var state = running_at(100, 0)
+  recording = schedule(state, 20_000, 5)
+  expect state.set_speed(21_000, 300) fails :overload(_)
+  expect state.take_zero(21_000) fails :air_moving
+  state.set_speed(21_000, 100)
+  expect recording.finish(state, 25_000).setting.speed == 100
+}
+
+test "blocked taps are named, and hardly move the force" {
+  var state = running_at(200, 100)
+  clear = record(state, 0, 5)
+  for name in ["E6A", "N3B", "N3C"] { state.set_blocked(tap_named(name), true) }
+  report = record(state, 0, 5)
+  expect report.substituted.map(tap => tower.name(tap)) == ["N3B", "N3C", "E6A"]
+  expect (report.loads.force_newtons() - clear.loads.force_newtons()).abs() < 0.2
+  expect report.peak.tap != clear.peak.tap
+}
+
+test "a model with every tap blocked gives no result" {
+  var state = running_at(200, 0)
+  for tap in 0..tap_count { state.set_blocked(tap, true) }
+  expect record(state, 0, 1) fails :isolated_tap(0)
+}
+
+test "blocking a tap interrupts a recording, even if it's undone" {
+  var state = running_at(100, 0)
+  recording = schedule(state, 20_000, 5)
+  state.set_blocked(7, true)
+  state.set_blocked(7, false)
+  expect recording.finish(state, 25_000) fails :interrupted
+}
