@@ -1,6 +1,9 @@
 // Reads a line as a command. Every number's range is checked here.
+import ./recording { Seconds }
 import ./tower { Tap }
 import ./units { Angle, Speed, Tenths }
+
+const default_seconds = 5
 
 pub type Command =
   | describe_tap(Tap)
@@ -10,6 +13,7 @@ pub type Command =
   | set_angle(Angle)
   | wait
   | zero
+  | record(Seconds)
 
 pub type ParseError = unknown_command | bad_argument(usage: Text)
 
@@ -25,6 +29,7 @@ pub fn parse(line: [u8]) -> Command {
     "angle" => :set_angle(parse_angle(arguments))
     "wait" => without_arguments(:wait, arguments)
     "zero" => without_arguments(:zero, arguments)
+    "record" => :record(parse_seconds(arguments))
     else => fail ParseError.unknown_command
   }
 }
@@ -50,6 +55,15 @@ fn parse_angle(arguments: [Str]) -> Angle {
 fn parse_speed(arguments: [Str]) -> Speed {
   if parse_tenths(arguments) is some(tenths) and Speed.of(tenths) is some(speed) { return speed }
   fail ParseError.bad_argument("give a speed from 0 to 30 m/s, in steps of 0.1")
+}
+
+fn parse_seconds(arguments: [Str]) -> Seconds {
+  if arguments.is_empty() { return default_seconds }
+  if arguments is [word] and word.to_int() is some(number) and Seconds.of(number) is some(seconds) {
+    return seconds
+  }
+
+  fail ParseError.bad_argument("give a whole number of seconds from 1 to 300")
 }
 
 fn parse_tenths(arguments: [Str]) -> Int? {

@@ -17,6 +17,14 @@ test "an angle is read exactly, or not at all" {
   expect parse("limit {word}") fails :bad_argument(_)
 }
 
+test "a speed or a length is refused outside its range" {
+  expect parse("speed 30") == :set_speed(300)
+  expect parse("record") == :record(5)
+  expect parse("record 300") == :record(300)
+  line = each("speed", "speed -1", "speed 30.1", "record 0", "record 301", "record 1.5", "zero now")
+  expect parse(line) fails :bad_argument(_)
+}
+
 test "no line makes the parser panic" (line: List<u8>) {
   _ = parse(line) catch _ {}
 }

@@ -1,7 +1,7 @@
 // These tests run the real main on a simulated network and clock, so a wait takes no time and a
 // race can be repeated.
 import tasks
-import server/scenarios { checkpoint, send_sigterm, wait, write_bytes, write_bytes_until }
+import server/scenarios { checkpoint, close, send_sigterm, wait, write_bytes, write_bytes_until }
 
 fn with_server(scenario: fn()) {
   scenarios.run(main, settings: ["--listen", "127.0.0.1:8090"], scenario)
@@ -14,6 +14,11 @@ fn exchange(connection: Str, text: Str) -> Text {
 }
 
 fn ask(line: Str) -> Text { exchange("script", "{line}\n") }
+
+fn number_in(reply: Str, key: Str) -> F64 {
+  field = reply.words().first_where(word => word.starts_with("{key}=")) else panic("no such field")
+  field.trim_prefix("{key}=").to_float() else panic("not a number")
+}
 
 test "a tap is described" with scenarios {
   with_server(() => {
@@ -87,6 +92,61 @@ test "zeroing is refused from when the fan is started until the air has died dow
     expect ask("wait").starts_with("ok ")
     expect ask("zero") == "ok zero_expires_in=600.0"
     expect ask("status").ends_with(" air=still zero_expires_in=599.9")
+  })
+}
+
+test "a recording waits for the tunnel to settle, and then for its own length" with scenarios {
+  with_server(() => {
+    expect ask("zero").starts_with("ok ")
+    expect ask("angle 30").starts_with("ok ")
+    expect ask("speed 20").starts_with("ok ")
+    since = checkpoint()
+    expect ask("record 10").starts_with("ok speed=20.0 angle=30.0 force_n=22.")
+
+    // The turn takes 3 s, the fan 10 s and the settling 3 s. The move began 200 ms before `since`,
+    // and `ask` returns 100 ms late. A timer can round up by a millisecond.
+    expect 0 <= checkpoint().at - since.at - (16_000 - 200 + 10_000 + 100) <= 1
+  })
+}
+
+test "a recording is refused without a fresh zero" with scenarios {
+  with_server(() => {
+    expect ask("record") == "refused not_zeroed the sensors haven't been zeroed"
+    expect ask("zero").starts_with("ok ")
+    close("script")  // The server would close it after a minute of silence.
+    wait(596s)
+    expect ask("record")
+      == "refused zero_expired the zero would be too old by the end of the recording"
+    expect ask("zero").starts_with("ok ")
+    expect ask("record").starts_with("ok speed=0.0 angle=0.0 force_n=0.000 ")
+  })
+}
+
+test "another script's change ends a recording at once" with scenarios {
+  with_server(() => {
+    expect ask("zero").starts_with("ok ")
+    expect ask("speed 10").starts_with("ok ")
+    expect write_bytes("recorder", "record 60\n", each(1s, 30s)).bytes() == ""
+    expect ask("speed 0").starts_with("ok ")
+    expect write_bytes("recorder", "", 10ms).bytes()
+      == "refused interrupted the tunnel was changed before the recording ended\n"
+  })
+}
+
+test "recordings that race with a turn are of the new angle, or are refused" with scenarios {
+  with_server(() => {
+    expect ask("zero").starts_with("ok ")
+    expect ask("speed 20").starts_with("ok ")
+    lines = ["record 1\n", "angle 90\n", "record 1\n"]
+    replies = simulate(only: [], () => tasks.map_index(3, i => exchange("script-{i}", lines[i])))
+    expect replies[1].starts_with("ok ")
+    for reply in [replies[0], replies[2]] {
+      if reply.starts_with("refused interrupted ") { continue }
+      expect reply.starts_with("ok speed=20.0 angle=90.0 ")
+
+      // The pattern gives 12.0 N here and 24 N at the old angle, and a second's gusts add a little.
+      expect 11.8 < number_in(reply, "force_n") < 12.2
+    }
   })
 }
 

@@ -1,9 +1,11 @@
 // Handles one connection: it reads each line, runs the command, and sends the reply.
+import cores
 import net
 import shared_state { SharedState }
 import tasks
 import server/listener { Connection }
 import ./command { Command }
+import ./recording { Report, Seconds }
 import ./reply
 import ./tunnel { Refusal, Tunnel }
 import ./tunnel_clock { TunnelClock }
@@ -55,10 +57,21 @@ fn run(edit connection: Connection, clock: TunnelClock, request: Command) -> Tex
       state.take_zero(now)
       reply.zeroed(state, now)
     })
+    :record(seconds) => reply.recorded(record(edit connection, clock, seconds))
     :wait => reply.settled(
       wait_for(edit connection, clock, state => state.motion.settled_at()).motion.target
     )
   }
+}
+
+fn record(edit connection: Connection, clock: TunnelClock, seconds: Seconds) -> Report {
+  pending = shared_state.read(Shared, state => recording.schedule(state, clock.now(), seconds))
+  at_end = wait_for(edit connection, clock, state => pending.due(state))
+  now = clock.now()
+
+  // A long recording has millions of samples, and mustn't hold up a script that's stopping the fan.
+  // With no deadline, there's no result only if a shutdown has canceled this task.
+  cores.compute(() => pending.finish(at_end, now)) else fail listener.EndReason.draining
 }
 
 // The clock is read inside the change, so that changes happen in the order of their times.
