@@ -14,6 +14,7 @@ pub type Command =
   | wait
   | zero
   | record(Seconds)
+  | set_blocked(tap: Tap, is_blocked: Bool)
 
 pub type ParseError = unknown_command | bad_argument(usage: Text)
 
@@ -30,6 +31,8 @@ pub fn parse(line: [u8]) -> Command {
     "wait" => without_arguments(:wait, arguments)
     "zero" => without_arguments(:zero, arguments)
     "record" => :record(parse_seconds(arguments))
+    "block" => :set_blocked(parse_tap(arguments), true)
+    "unblock" => :set_blocked(parse_tap(arguments), false)
     else => fail ParseError.unknown_command
   }
 }

@@ -6,6 +6,7 @@ import shared_state
 import tasks
 import server/listener
 import ./talk { Shared }
+import ./tower
 import ./tunnel { Tunnel }
 import ./tunnel_clock { TunnelClock }
 
@@ -18,7 +19,7 @@ data Options is cli.Cli {
 fn main() {
   Options { listen: address, seed } = cli.read<Options>("wind-tunnel")
   clock = TunnelClock.start()
-  with Shared = shared_state.new(Tunnel.new(seed)) {
+  with Shared = shared_state.new(new_tunnel(seed)) {
     has_listened = listener.serve(
       address.host,
       address.port,
@@ -29,4 +30,14 @@ fn main() {
     )
     if not has_listened { tasks.quit(1) }
   }
+}
+
+// Like most real models, this one arrives with a couple of bad taps.
+fn new_tunnel(seed: Int) -> Tunnel {
+  var state = Tunnel.new(seed)
+  for name in ["N5B", "E2D"] {
+    state.set_blocked(tower.find_tap(name) else panic("that's a tap"), true)
+  }
+
+  state
 }

@@ -42,7 +42,7 @@ test "the fan and the table take time to get there" with scenarios {
     wait(1900ms)  // `ask` has already taken 100 ms.
     expect ask("status")
       == "ok speed=4.0 angle=45.0 target_speed=12.0 target_angle=45.0 settles_in=7.0"
-        + " air=moving zero_expires_in=none"
+        + " air=moving zero_expires_in=none blocked=N5B,E2D"
   })
 }
 
@@ -91,7 +91,7 @@ test "zeroing is refused from when the fan is started until the air has died dow
     expect ask("zero") == refusal
     expect ask("wait").starts_with("ok ")
     expect ask("zero") == "ok zero_expires_in=600.0"
-    expect ask("status").ends_with(" air=still zero_expires_in=599.9")
+    expect ask("status").ends_with(" air=still zero_expires_in=599.9 blocked=N5B,E2D")
   })
 }
 
@@ -147,6 +147,19 @@ test "recordings that race with a turn are of the new angle, or are refused" wit
       // The pattern gives 12.0 N here and 24 N at the old angle, and a second's gusts add a little.
       expect 11.8 < number_in(reply, "force_n") < 12.2
     }
+  })
+}
+
+test "a result names the taps that are blocked, and needs a neighbor for each" with scenarios {
+  with_server(() => {
+    expect ask("zero").starts_with("ok ")
+    expect ask("speed 10").starts_with("ok ")
+    expect ask("record 1").ends_with(" substituted=N5B,E2D")
+    expect ask("unblock N5B") == "ok blocked=E2D"
+    expect ask("block E1D") == "ok blocked=E1D,E2D"
+    expect ask("record 1").ends_with(" substituted=E1D,E2D")
+    expect ask("block E1C") == "ok blocked=E1C,E1D,E2D"
+    expect ask("record 1") == "refused isolated_tap E1D and all its neighbors are blocked"
   })
 }
 

@@ -39,6 +39,7 @@ pub fn status(state: Tunnel, now: Time) -> Text {
     "settles_in={seconds_until(state.motion.settled_at(), now)}",
     "air={if state.motion.is_air_still(now) { "still" } else { "moving" }}",
     zero_field(state, now),
+    blocked_field(state),
   ]
 
   "ok {fields.join(" ")}"
@@ -50,6 +51,8 @@ pub fn accepted(state: Tunnel, now: Time) -> Text {
 }
 
 pub fn zeroed(state: Tunnel, now: Time) -> Text { "ok {zero_field(state, now)}" }
+
+pub fn blocked(state: Tunnel) -> Text { "ok {blocked_field(state)}" }
 
 pub fn settled(setting: Setting) -> Text { "ok {setting_fields(setting)}" }
 
@@ -96,6 +99,10 @@ fn setting_fields(setting: Setting) -> Text {
 fn zero_field(state: Tunnel, now: Time) -> Text {
   expires_at = state.zero_expires_at() else return "zero_expires_in=none"
   "zero_expires_in={seconds_until(expires_at, now)}"
+}
+
+fn blocked_field(state: Tunnel) -> Text {
+  "blocked={tap_names(tower.taps_where(tap => state.blocked[tap]))}"
 }
 
 // This rounds up, so that it only shows 0.0 once the time has come.

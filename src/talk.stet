@@ -58,6 +58,10 @@ fn run(edit connection: Connection, clock: TunnelClock, request: Command) -> Tex
       reply.zeroed(state, now)
     })
     :record(seconds) => reply.recorded(record(edit connection, clock, seconds))
+    :set_blocked(tap, is_blocked) => change(clock, (state, _) => {
+      state.set_blocked(tap, is_blocked)
+      reply.blocked(state)
+    })
     :wait => reply.settled(
       wait_for(edit connection, clock, state => state.motion.settled_at()).motion.target
     )
