@@ -8,17 +8,18 @@ import server/listener
 import ./talk { Shared }
 import ./tower
 import ./tunnel { Tunnel }
-import ./tunnel_clock { TunnelClock }
+import ./tunnel_clock { TimeScale, TunnelClock }
 
 data Options is cli.Cli {
-  listen: net.Address,  // where scripts connect
-  seed: Int = 1,        // decides the sensors' drift and the turbulence
+  listen: net.Address,        // where scripts connect
+  seed: Int = 1,              // decides the sensors' drift and the turbulence
+  time_scale: TimeScale = 1,  // how many times faster than real time the tunnel runs
 }
 
 // The exit code is 2 for a bad option, and 1 for any other failure.
 fn main() {
-  Options { listen: address, seed } = cli.read<Options>("wind-tunnel")
-  clock = TunnelClock.start()
+  Options { listen: address, seed, time_scale } = cli.read<Options>("wind-tunnel")
+  clock = TunnelClock.start(time_scale)
   with Shared = shared_state.new(new_tunnel(seed)) {
     has_listened = listener.serve(
       address.host,

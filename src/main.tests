@@ -163,6 +163,18 @@ test "a result names the taps that are blocked, and needs a neighbor for each" w
   })
 }
 
+test "a time scale speeds up the moves, the recordings and the zero's aging alike" with scenarios {
+  scenarios.run(main, settings: ["--listen", "127.0.0.1:8090", "--time-scale", "10"], () => {
+    expect ask("zero") == "ok zero_expires_in=600.0"
+    expect write_bytes("script", "speed 14\n", 1s).bytes()
+      == "ok speed=14.0 angle=0.0 settles_in=10.0\n"
+    expect write_bytes("script", "record 20\n", 2800ms).bytes() == ""
+    expect write_bytes("script", "", 200ms).bytes().starts_with("ok speed=14.0 angle=0.0 force_n=")
+    wait(57s)
+    expect ask("record 1").starts_with("refused zero_expired ")
+  })
+}
+
 test "a bad argument or a blank line leaves the connection open" with scenarios {
   with_server(() => {
     expect ask("tap N9Z") == "error bad_argument give a tap from N1A to W6D"
