@@ -63,3 +63,19 @@ test "no run of requests puts more than 30 N on the model" (requests: List<(Sett
     now += pause_ms
   }
 }
+
+// This watches the fan from outside, across moves, and ignores what a Motion remembers.
+test "still air has had no fan for three seconds, and settling at zero always gives it" (
+  requests: List<(Bool, u8, u8)>,
+) {
+  var motion = Motion.at_rest(), now = 0, fan_ran_at: Time? = none
+  for (is_on, angle, ticks) in requests {
+    motion = motion.redirected(now, Setting { speed: if is_on { 20 } else { 0 }, angle })
+    for _ in 0..ticks {
+      if motion.at(now).speed > 0 { fan_ran_at = now }
+      if motion.is_air_still(now) and fan_ran_at is some(time) { expect now - time > 3000 }
+      if not is_on and now >= motion.settled_at() { expect motion.is_air_still(now) }
+      now += 35
+    }
+  }
+}
