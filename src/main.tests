@@ -129,7 +129,7 @@ test "another script's change ends a recording at once" with scenarios {
     expect write_bytes("recorder", "record 60\n", each(1s, 30s)).bytes() == ""
     expect ask("speed 0").starts_with("ok ")
     expect write_bytes("recorder", "", 10ms).bytes()
-      == "refused interrupted the tunnel was changed before the recording ended\n"
+      == "refused interrupted the tunnel was changed before the recording was done\n"
   })
 }
 

@@ -25,7 +25,7 @@ pub fn refusal(reason: Refusal) -> Text {
     :air_moving => "refused air_moving set the speed to 0 and wait before zeroing"
     :not_zeroed => "refused not_zeroed the sensors haven't been zeroed"
     :zero_expired => "refused zero_expired the zero would be too old by the end of the recording"
-    :interrupted => "refused interrupted the tunnel was changed before the recording ended"
+    :interrupted => "refused interrupted the tunnel was changed before the recording was done"
     :isolated_tap(tap) => "refused isolated_tap {tower.name(tap)} and all its neighbors are blocked"
   }
 }
