@@ -19,3 +19,20 @@ SPEC.md is a brief, so these were decided here. The owner may want them otherwis
 4. A result is never based on a missing or stale zero.
 5. Every tap that was filled in is named, and it's filled in only from neighbors that were measured.
 6. Every tap counts toward the force and twist once, in proportion to its area.
+
+## Other rules
+- The fan changes speed by 2 m/s each second, and the table turns 10 degrees each second, the shorter
+  way. A half turn goes clockwise. The table doesn't turn while the fan is changing speed.
+- The tunnel has settled three seconds after a move ends. Asking for the current target again doesn't
+  start that over.
+- An angle is refused if the speed that was last requested would overload the model there.
+- Air counts as moving from when a speed is requested until three seconds after the fan has stopped.
+  Turning the table doesn't move it, and zeroing takes no time.
+- A recording is of the speed and angle that had been requested when it was asked for. Any change to
+  those, the zero or the blocked taps interrupts it, even while it's waiting for the tunnel to settle.
+  So can one that comes just after its last sample, before a busy server has picked it up.
+- The scanner takes 100 samples a second. Recording in still air is allowed, and shows the drift.
+- A blocked tap gets the mean of the measured taps beside, above and below it on the same face. If it
+  has none, the recording is refused when it ends.
+- The tunnel keeps running when a script disconnects.
+- Commands are in lower case and taps in upper case. A blank line gets no reply.
