@@ -93,13 +93,9 @@ pub fn Motion.is_air_still(self, now: Time) -> Bool {
 // The move to a new target from wherever this one has got to.
 pub fn Motion.redirected(self, now: Time, target: Setting) -> Motion fails Overload {
   claim fails == not is_safe(target)
-  claim if succeeds { result.target == target and result.at(now) == @at(now) }
-
-  // No request makes moving air count as still in under three seconds.
+  claim if succeeds { result.target == target }
   claim if succeeds {
-    every time: Time {
-      if time < now + 3000 and result.is_air_still(time) { @is_air_still(time) }
-    }
+    if target == @target { result == self } else { result.takes_over(self, now) }
   }
 
   if target.speed > speed_limit(target.angle) { fail Overload { setting: target } }
@@ -114,6 +110,14 @@ pub fn Motion.redirected(self, now: Time, target: Setting) -> Motion fails Overl
   was_off = @target.speed == 0 and from.speed == 0
   still_at = if was_off { @still_at } else { now + from.speed * ms_per_speed_step + settling_ms }
   Motion { started_at: now, from, turning_speed, target, still_at }
+}
+
+// This move starts now, from just where the earlier one has got to. And it doesn't make moving air
+// count as still in under three seconds.
+pub spec fn Motion.takes_over(self, earlier: Motion, now: Time) -> Bool {
+  @started_at == now and @at(now) == earlier.at(now) and every time: Time {
+    if time < now + 3000 and @is_air_still(time) { earlier.is_air_still(time) }
+  }
 }
 
 fn lowest_limit(from: Angle, to: Angle) -> Speed {

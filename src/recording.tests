@@ -80,6 +80,8 @@ test "a refused or repeated request doesn't interrupt a recording" {
   expect state.set_speed(21_000, 300) fails :overload(_)
   expect state.take_zero(21_000) fails :air_moving
   state.set_speed(21_000, 100)
+  state.set_angle(21_000, 0)
+  state.set_blocked(7, false)
   expect recording.finish(state, 25_000).setting.speed == 100
 }
 

@@ -37,6 +37,8 @@ pub fn Tunnel.set_speed(edit self, now: Time, speed: Speed) fails Refusal {
     @motion.target == Setting { speed, angle: old @motion.target.angle }
   }
 
+  claim @has_only_moved(old self, now)
+
   @request(now, Setting { ..@motion.target, speed })
 }
 
@@ -47,7 +49,16 @@ pub fn Tunnel.set_angle(edit self, now: Time, angle: Angle) fails Refusal {
     @motion.target == Setting { speed: old @motion.target.speed, angle }
   }
 
+  claim @has_only_moved(old self, now)
+
   @request(now, Setting { ..@motion.target, angle })
+}
+
+// The zero and the taps are left alone, and a new target's move starts from where the old move had
+// got to. The same target again changes nothing, so it doesn't interrupt a recording.
+spec fn Tunnel.has_only_moved(self, before: Tunnel, now: Time) -> Bool {
+  if @motion.target == before.motion.target { return self == before }
+  self == Tunnel { ..before, motion: @motion } and @motion.takes_over(before.motion, now)
 }
 
 fn Tunnel.request(edit self, now: Time, target: Setting) fails Refusal {
@@ -59,6 +70,9 @@ pub fn Tunnel.take_zero(edit self, now: Time) fails Refusal {
   claim if fails { identical(self, old self) }
   claim if succeeds { @zero is some(zero) and zero.taken_at == now }
 
+  // The zero is what the sensors read at this moment, and nothing else changes.
+  claim if succeeds { self == Tunnel { ..old self, zero: @scanner.take_zero(now) } }
+
   if not @motion.is_air_still(now) { fail Refusal.air_moving }
   @zero = @scanner.take_zero(now)
 }
@@ -66,6 +80,14 @@ pub fn Tunnel.take_zero(edit self, now: Time) fails Refusal {
 pub fn Tunnel.zero_expires_at(self) -> Time? { (try @zero).taken_at + zero_lifetime_ms }
 
 pub fn Tunnel.set_blocked(edit self, tap: Tap, is_blocked: Bool) {
+  claim every other in 0..tap_count {
+    @blocked[other] == if other == tap { is_blocked } else { (old @blocked)[other] }
+  }
+
+  // Nothing else changes, except that a real change is counted.
+  claim self == Tunnel { ..old self, blocked: @blocked, tap_changes: @tap_changes }
+  claim @tap_changes == old @tap_changes + if (old @blocked)[tap] == is_blocked { 0 } else { 1 }
+
   if @blocked[tap] == is_blocked { return }
   @blocked[tap] = is_blocked
   @tap_changes += 1
