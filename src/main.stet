@@ -10,6 +10,9 @@ import ./tower
 import ./tunnel { Tunnel }
 import ./tunnel_clock { TimeScale, TunnelClock }
 
+// Every command changes the tunnel through the one function that holds it to `Tunnel.may_become`.
+claim never uses shared_state.change except [talk.change]
+
 data Options is cli.Cli {
   listen: net.Address,        // where scripts connect
   seed: Int = 1,              // decides the sensors' drift and the turbulence

@@ -69,6 +69,11 @@ fn run(edit connection: Connection, clock: TunnelClock, request: Command) -> Tex
 }
 
 fn record(edit connection: Connection, clock: TunnelClock, seconds: Seconds) -> Report {
+  // It's judged by the tunnel as it was when the wait ended, and by the clock.
+  claim before recording.Recording.finish(_, state, time) {
+    last wait_for returned state and last TunnelClock.now returned time
+  }
+
   pending = shared_state.read(Shared, state => recording.schedule(state, clock.now(), seconds))
   at_end = wait_for(edit connection, clock, state => pending.due(state))
   now = clock.now()
@@ -80,11 +85,25 @@ fn record(edit connection: Connection, clock: TunnelClock, seconds: Seconds) -> 
 
 // The clock is read inside the change, so that changes happen in the order of their times.
 fn change<R: Owned>(clock: TunnelClock, apply: pure fn(edit Tunnel, Time) -> R fails Refusal) -> R {
+  // The change is judged at the time that the clock gave.
+  claim before must_be_allowed(_, _, time) { TunnelClock.now returned time }
+
   shared_state.change(Shared, (state, tx) => {
     tx.wake_all(tunnel_changed)
-    apply(edit state, clock.now())
+    now = clock.now()
+    before = for_proof(state)
+    answer = apply(edit state, now)
+    must_be_allowed(before, state, now)
+    answer
   })
 }
+
+// Every command has to prove this, so neither of these does anything at run time.
+fn must_be_allowed(before: ProofOnly<Tunnel>, after: Tunnel, now: Time) {
+  proved require before.may_become(after, now)
+}
+
+fn for_proof(state: Tunnel) -> ProofOnly<Tunnel> { proof_only(state) }
 
 // Waits until the time that `due` gives, which may move as the tunnel changes. Returns the tunnel
 // as it was then.

@@ -30,6 +30,19 @@ pub fn Tunnel.new(seed: Int) -> Tunnel {
   Tunnel { motion: Motion.at_rest(), scanner: Scanner { seed } }
 }
 
+// What any change that's made at `now` may do, whichever command makes it.
+pub spec fn Tunnel.may_become(self, after: Tunnel, now: Time) -> Bool {
+  is_same_move = after.motion == @motion
+  is_new_move = after.motion.takes_over(@motion, now)
+  is_same_zero = after.zero == @zero
+  is_new_zero = @motion.is_air_still(now) and after.zero == @scanner.take_zero(now)
+  are_same_taps = after.blocked == @blocked and after.tap_changes == @tap_changes
+  after.scanner == @scanner
+    and (is_same_move or is_new_move)
+    and (is_same_zero or is_new_zero)
+    and (are_same_taps or after.tap_changes > @tap_changes)
+}
+
 pub fn Tunnel.set_speed(edit self, now: Time, speed: Speed) fails Refusal {
   claim fails == (speed > strength.speed_limit(old @motion.target.angle))
   claim if fails { identical(self, old self) }
