@@ -38,6 +38,8 @@ fn main() {
 
 // Like most real models, this one arrives with a couple of bad taps.
 fn new_tunnel(seed: Int) -> Tunnel {
+  claim result.is_fresh()
+
   var state = Tunnel.new(seed)
   for name in ["N5B", "E2D"] {
     state.set_blocked(tower.find_tap(name) else panic("that's a tap"), true)

@@ -18,7 +18,7 @@ pub data Overload { setting: Setting }
 type StartTime = Time where it <= 1 << 60
 
 pub type Motion {
-  started_at: StartTime,
+  pub readonly started_at: StartTime,
   from: Setting,
   turning_speed: Speed,
   pub readonly target: Setting,

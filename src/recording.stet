@@ -11,7 +11,12 @@ import ./units { Pressure, Time }
 pub type Seconds = Int where 1 <= it <= 300
 
 // A recording that has been asked for, with the tunnel as it was then.
-pub type Recording { tunnel: Tunnel, zero: Zero, starts_at: Time, ends_at: Time }
+pub type Recording {
+  tunnel: Tunnel,
+  zero: Zero,
+  pub readonly starts_at: Time,
+  pub readonly ends_at: Time,
+}
   claim @tunnel.motion.settled_at() <= @starts_at < @ends_at
   claim @tunnel.zero == @zero and @ends_at <= @zero.taken_at + tunnel.zero_lifetime_ms
 

@@ -16,8 +16,9 @@ const drift_period_ms = 6 * 60 * 60 * 1000
 // The seed decides each sensor's bias and drift, and the turbulence that it sees.
 pub data Scanner { seed: Int }
 
-// What each sensor read in still air.
-pub data Zero { taken_at: Time, offsets: [Pressure; tap_count] }
+// What each sensor read in still air. Only this module can make one, so it can't be given a new
+// date.
+pub type Zero { pub readonly taken_at: Time, offsets: [Pressure; tap_count] }
 
 pub fn Scanner.take_zero(self, now: Time) -> Zero {
   claim result.taken_at == now

@@ -30,12 +30,14 @@ pub fn Tunnel.new(seed: Int) -> Tunnel {
   Tunnel { motion: Motion.at_rest(), scanner: Scanner { seed } }
 }
 
+pub spec fn Tunnel.is_fresh(self) -> Bool { @motion == Motion.at_rest() and @zero is none }
+
 // What any change that's made at `now` may do, whichever command makes it.
 pub spec fn Tunnel.may_become(self, after: Tunnel, now: Time) -> Bool {
   is_same_move = after.motion == @motion
   is_new_move = after.motion.takes_over(@motion, now)
   is_same_zero = after.zero == @zero
-  is_new_zero = @motion.is_air_still(now) and after.zero == @scanner.take_zero(now)
+  is_new_zero = @motion.is_air_still(now) and after.zero is some(zero) and zero.taken_at == now
   are_same_taps = after.blocked == @blocked and after.tap_changes == @tap_changes
   after.scanner == @scanner
     and (is_same_move or is_new_move)

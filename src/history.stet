@@ -1,0 +1,92 @@
+// The rules over a whole run of the server, whichever commands it gets and whenever they come.
+// A Motion only knows its own move, so these go by where the fan and the table really were.
+// Nothing here runs.
+import ./motion { Setting, is_safe }
+import ./recording { Recording }
+import ./tunnel { Tunnel }
+import ./units { Time, turn_between }
+
+// The tunnel as a change left it.
+pub data Entry { since: Time, tunnel: Tunnel }
+
+// `main` starts with a fresh tunnel, and `talk.change` proves `may_become` of each change.
+// That the clock never goes back is assumed.
+pub spec fn is_run(run: [Entry]) -> Bool {
+  run.size > 0 and run[0].since == 0 and run[0].tunnel.is_fresh() and every at in 1..run.size {
+    run[at - 1].since <= run[at].since
+      and run[at - 1].tunnel.may_become(run[at].tunnel, run[at].since)
+  }
+}
+
+// Where the fan and the table really were, going by the move that was in force at the time.
+pub spec fn actual(run: [Entry], time: Time) -> Setting {
+  require run.size > 0
+
+  last = run[run.size - 1]
+  if run.size == 1 or time >= last.since { return last.tunnel.motion.at(time) }
+  actual(run[..run.size - 1], time)
+}
+
+// The model is within its limit at every moment, and no change makes the fan or the table jump.
+pub proof fn is_never_overloaded(run: [Entry], time: Time) {
+  require is_run(run), time < Int.max_value()
+
+  claim is_safe(actual(run, time))
+  claim (actual(run, time + 1).speed - actual(run, time).speed).abs() <= 1
+  claim turn_between(actual(run, time).angle, actual(run, time + 1).angle).abs() <= 1
+
+  motion.moves_by_single_steps(run[run.size - 1].tunnel.motion, time)
+  if run.size > 1 {
+    is_never_overloaded(run[..run.size - 1], time)
+    motion.moves_by_single_steps(run[run.size - 2].tunnel.motion, time)
+  }
+}
+
+// When the zero was taken, the fan was off and had been for three seconds.
+pub proof fn is_zeroed_in_still_air(run: [Entry], time: Time) {
+  require is_run(run)
+
+  spec last = run[run.size - 1]
+  claim if last.tunnel.zero is some(zero) { zero.taken_at <= last.since }
+  claim if last.tunnel.zero is some(zero) and zero.taken_at - 3000 <= time <= zero.taken_at {
+    actual(run, time).speed == 0
+  }
+
+  if run.size > 1 {
+    is_zeroed_in_still_air(run[..run.size - 1], time)
+    still_air_had_no_fan(run[..run.size - 1], last.since, time)
+  }
+}
+
+// From three seconds before an accepted recording began until it ended, the fan and the table were
+// really where its report says.
+pub proof fn is_recorded_when_settled(run: [Entry], pending: Recording, now: Time, time: Time) {
+  require is_run(run), pending.starts_at - 3000 <= time <= pending.ends_at
+
+  spec state = run[run.size - 1].tunnel
+
+  require now >= pending.due(state)
+
+  claim if pending.finish(state, now) returns report { actual(run, time) == report.setting }
+
+  follows_the_last_move(run, time)
+}
+
+proof fn still_air_had_no_fan(run: [Entry], now: Time, time: Time) {
+  require is_run(run), now >= run[run.size - 1].since
+
+  claim if run[run.size - 1].tunnel.motion.is_air_still(now) and now - 3000 <= time <= now {
+    actual(run, time).speed == 0
+  }
+
+  if run.size > 1 { still_air_had_no_fan(run[..run.size - 1], now, time) }
+}
+
+proof fn follows_the_last_move(run: [Entry], time: Time) {
+  require is_run(run)
+
+  spec move = run[run.size - 1].tunnel.motion
+  claim if time >= move.started_at { actual(run, time) == move.at(time) }
+
+  if run.size > 1 { follows_the_last_move(run[..run.size - 1], time) }
+}
