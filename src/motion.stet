@@ -31,6 +31,10 @@ pub type Motion {
     @still_at >= @started_at + @from.speed * ms_per_speed_step + settling_ms
   }
 
+  claim if @target.speed == 0 {
+    @still_at <= @started_at + @from.speed * ms_per_speed_step + settling_ms
+  }
+
 pub spec fn is_safe(setting: Setting) -> Bool { setting.speed <= speed_limit(setting.angle) }
 
 spec fn is_safe_to_turn(from: Angle, to: Angle, speed: Speed) -> Bool {
@@ -79,19 +83,29 @@ fn Motion.arrives_at(self) -> Time {
   @turned_at() + (@target.speed - @turning_speed) * ms_per_speed_step
 }
 
-pub fn Motion.settled_at(self) -> Time { @arrives_at() + settling_ms }
+pub fn Motion.settled_at(self) -> Time {
+  // The longest move slows from the top speed, makes a half turn and speeds up again.
+  claim result <= @started_at + 15_000 + 18_000 + 15_000 + 3000
+
+  @arrives_at() + settling_ms
+}
 
 pub fn Motion.is_air_still(self, now: Time) -> Bool {
-  // The fan is off, and has been for three seconds. `redirected` covers the time before this move.
+  // The fan is off, and has been for three seconds. history.stet covers the earlier moves.
   claim if result {
     @target.speed == 0 and every time in max(now - 3000, 0)..=now { @at(time).speed == 0 }
   }
+
+  // So a script that stops the fan and waits can always zero.
+  claim if @target.speed == 0 and now >= @settled_at() { result }
 
   @target.speed == 0 and now >= @still_at
 }
 
 // The move to a new target from wherever this one has got to.
 pub fn Motion.redirected(self, now: Time, target: Setting) -> Motion fails Overload {
+  require now >= @started_at
+
   claim fails == not is_safe(target)
   claim if succeeds { result.target == target }
   claim if succeeds {
