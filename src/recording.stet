@@ -69,6 +69,18 @@ pub fn Recording.finish(self, state: Tunnel, now: Time) -> Report fails Refusal 
 
   claim if succeeds { not state.blocked[result.peak.tap] }
 
+  // The loads are the sum over what was scanned, with the blocked taps filled in.
+  claim if succeeds {
+    result.loads == loads.sum(substitution.fill_in(@scan().0).pressures)
+  }
+
+  claim if succeeds { result.peak == @scan().1 }
+
+  // It's refused only for a change, or for a blocked tap that has no measured neighbor.
+  claim if state == @tunnel {
+    fails == any tap in 0..tap_count { is_cut_off(state.blocked, tap) }
+  }
+
   if state != @tunnel { fail Refusal.interrupted }
 
   (measured, peak) = @scan()
@@ -85,8 +97,30 @@ fn Recording.scan(self) -> (Measured, Peak?) {
   claim every tap in 0..tap_count { (result.0[tap] is none) == @tunnel.blocked[tap] }
   claim if result.1 is some(peak) { not @tunnel.blocked[peak.tap] }
 
+  // Each open tap is sampled from the start to the end, at the recording's setting and by its zero.
+  // None has a sample that's below the peak.
+  claim every tap in 0..tap_count {
+    if not @tunnel.blocked[tap] {
+      whole = @tunnel.scanner.trace(tap, @tunnel.motion.target, @zero, @starts_at, @ends_at)
+      result.0[tap] == whole.mean
+        and result.1 is some(peak)
+        and peak.pressure <= whole.lowest
+        and (peak.tap != tap or peak.pressure == whole.lowest)
+    }
+  }
+
   var measured: Measured = [none; tap_count], peak: Peak? = none
   for tap in 0..tap_count {
+    invariant if peak is some(so_far) { so_far.tap < tap }
+    invariant every done in 0..tap {
+      if not @tunnel.blocked[done] {
+        whole = @tunnel.scanner.trace(done, @tunnel.motion.target, @zero, @starts_at, @ends_at)
+        peak is some(so_far)
+          and so_far.pressure <= whole.lowest
+          and (so_far.tap != done or so_far.pressure == whole.lowest)
+      }
+    }
+
     if @tunnel.blocked[tap] { continue }
     trace = @tunnel.scanner.trace(tap, @tunnel.motion.target, @zero, @starts_at, @ends_at)
     measured[tap] = trace.mean
@@ -96,4 +130,10 @@ fn Recording.scan(self) -> (Measured, Peak?) {
   }
 
   (measured, peak)
+}
+
+spec fn is_cut_off(blocked: [Bool; tap_count], tap: Tap) -> Bool {
+  blocked[tap] and every other in 0..tap_count {
+    if tower.are_neighbors(tap, other) { blocked[other] }
+  }
 }

@@ -108,3 +108,52 @@ test "blocking a tap interrupts a recording, even if it's undone" {
   state.set_blocked(7, false)
   expect recording.finish(state, 25_000) fails :interrupted
 }
+
+// This works the report out again from the scanner's traces, by plain sums.
+test "a report is the sum of every tap's whole trace, however many are blocked" (
+  blocks: List<Tap>,
+  speed: u8,
+  angle: units.Angle,
+) {
+  var state = running_at(Int(speed) % 224, angle)
+  for tap in blocks { state.set_blocked(tap, true) }
+  expect_plain_report(state, blocks, 1)
+}
+
+test "the longest recording, with every other tap blocked, is summed in full" {
+  var state = running_at(200, 225)
+  blocks = tower.taps_where(tap => (tap + tap / 4) % 2 == 0)
+  for tap in blocks { state.set_blocked(tap, true) }
+  expect blocks.size == 48
+  expect_plain_report(state, blocks, 300)
+}
+
+fn expect_plain_report(state: Tunnel, blocks: [Tap], seconds: Seconds) {
+  if blocks.any(tap => tower.neighbors(tap).all(other => blocks.has(other))) {
+    expect record(state, 60_000, seconds) fails :isolated_tap(_)
+    return
+  }
+
+  zero = state.scanner.take_zero(0)
+  end = 60_000 + seconds * 1000
+  traces = List.filled_by(
+    tap_count,
+    tap => state.scanner.trace(tap, state.motion.target, zero, 60_000, end),
+  )
+  var pressures: [Pressure; tap_count] = [0; tap_count]
+  for tap in 0..tap_count {
+    sources: List<Tap> = if blocks.has(tap) {
+      tower.neighbors(tap).filter(other => not blocks.has(other))
+    } else {
+      [tap]
+    }
+
+    pressures[tap] = sources.sum(source => Int(traces[source].mean)) / sources.size
+  }
+
+  report = record(state, 60_000, seconds)
+  expect report.loads == loads.sum(pressures)
+  expect report.substituted == tower.taps_where(tap => blocks.has(tap))
+  open = tower.taps_where(tap => not blocks.has(tap))
+  expect open.map(tap => traces[tap].lowest).min() == report.peak.pressure
+}
