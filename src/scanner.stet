@@ -34,6 +34,16 @@ pub data Trace { mean: Pressure, lowest: Pressure }
 pub fn Scanner.trace(self, tap: Tap, setting: Setting, zero: Zero, from: Time, to: Time) -> Trace {
   require from < to
 
+  // It takes a reading every 10 ms, right to the end.
+  claim read_sensor.calls.size == (to - from).ceil_div(10)
+
+  // Every reading counts, once, with the zero taken off.
+  claim result.mean
+    == read_sensor.calls.sum(call => (call.result else 0) - zero.offsets[tap])
+      / (to - from).ceil_div(10)
+  claim every read_sensor returned reading { result.lowest <= reading - zero.offsets[tap] }
+  claim any read_sensor returned reading { result.lowest == reading - zero.offsets[tap] }
+
   wind = pattern.wind_at(tap, setting.speed, setting.angle)
   samples = (to - from).ceil_div(ms_per_sample)
 
@@ -46,14 +56,24 @@ pub fn Scanner.trace(self, tap: Tap, setting: Setting, zero: Zero, from: Time, t
 
   var total = 0, lowest = Int.max_value()
   for sample in 0..samples {
-    pressure = wind.mean + wind.deviation * gust(edit rng)
-    reading = units.from_pascals(pressure + first_offset + drift_per_sample * F64(sample))
+    invariant total == read_sensor.calls.sum(call => (call.result else 0) - zero.offsets[tap])
+
+    reading = read_sensor(edit rng, wind, first_offset, drift_per_sample * F64(sample))
     zeroed = reading - zero.offsets[tap]
     total += zeroed
     lowest = min(lowest, zeroed)
   }
 
   Trace { mean: total / samples, lowest }
+}
+
+fn read_sensor(
+  edit rng: random.Rng,
+  wind: pattern.Wind,
+  first_offset: F64,
+  drift: F64,
+) -> Pressure {
+  units.from_pascals(wind.mean + wind.deviation * gust(edit rng) + first_offset + drift)
 }
 
 // A bell curve with a standard deviation of 1. Unlike a normal one it ends, at 3, so that no gust

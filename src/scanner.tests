@@ -28,6 +28,37 @@ test "a trace averages to the pattern, and dips below it" (seed: Int, tap: Tap, 
   expect F64(trace.lowest) / 1000.0 <= wind.mean - 2.0 * wind.deviation + drift
 }
 
+// The drift shows which stretch of time was sampled: the mean is the middle's, and the lowest
+// sample is at one end. It's a little curved, which puts the middle up to 4 mPa from a straight
+// line.
+test "in still air, a trace follows the drift from its start to its end" (seed: Int, tap: Tap) {
+  scanner = Scanner { seed }
+  from = 200_000
+  to = from + each(1000, 31_000, 120_000, 300_000)
+  trace = scanner.trace(tap, Setting { speed: 0, angle: 0 }, scanner.take_zero(0), from, to)
+  drifts = [from, (from + to) / 2, to].map(
+    time => 1000.0 * (scanner.offset(tap, time) - scanner.offset(tap, 0))
+  )
+  expect (F64(trace.mean) - drifts[1]).abs() <= 6.0
+  expect (F64(trace.lowest) - min(drifts[0], drifts[2])).abs() <= 1.1
+}
+
+// The gusts of 30,000 samples average to within 0.006 of a deviation, and those of 3,000 to 0.018.
+test "the longest trace is as steady as its 30,000 samples make it" {
+  scanner = Scanner { seed: 1 }
+  zero = scanner.take_zero(0)
+  var squares = 0.0
+  for tap in 0..tap_count {
+    wind = pattern.wind_at(tap, 200, 225)
+    windy = scanner.trace(tap, Setting { speed: 200, angle: 225 }, zero, 0, 300_000)
+    drift = scanner.offset(tap, 150_000) - scanner.offset(tap, 0)
+    squares += ((F64(windy.mean) / 1000.0 - drift - wind.mean) / wind.deviation).powi(2)
+    expect -3.0 < (F64(windy.lowest) / 1000.0 - drift - wind.mean) / wind.deviation < -2.6
+  }
+
+  expect 0.004 < (squares / F64(tap_count)).sqrt() < 0.007
+}
+
 test "the strongest gust at the top speed is within the scanner's range" {
   for angle in 0..units.full_turn {
     for tap in 0..tap_count {
