@@ -42,6 +42,10 @@ pub fn fill_in(measured: Measured) -> Filled fails IsolatedTap {
 fn estimate(measured: Measured, tap: Tap) -> Pressure? {
   claim (result is none) == is_isolated(measured, tap)
 
+  claim if result is some(mean) {
+    mean == neighbor_total(measured, tap, tap_count) / neighbor_count(measured, tap, tap_count)
+  }
+
   // An estimate is no higher than some measured neighbor, and no lower than another.
   claim if result is some(mean) {
     any other in 0..tap_count {
@@ -59,6 +63,8 @@ fn estimate(measured: Measured, tap: Tap) -> Pressure? {
   spec var highest: Tap = 0
   spec var lowest: Tap = 0
   for other in 0..tap_count {
+    invariant total == neighbor_total(measured, tap, other)
+    invariant count == neighbor_count(measured, tap, other)
     invariant if count == 0 {
       total == 0
     } else {
@@ -95,4 +101,14 @@ spec fn is_isolated(measured: Measured, tap: Tap) -> Bool {
   every other in 0..tap_count {
     if are_neighbors(tap, other) { measured[other] is none }
   }
+}
+
+// The total and the number of a tap's measured neighbors, among the taps before `end`.
+spec fn neighbor_total(measured: Measured, tap: Tap, end: Int) -> Int {
+  range_list(0, end)
+    .sum(other => if are_neighbors(tap, other) { measured[other] else 0 } else { 0 })
+}
+
+spec fn neighbor_count(measured: Measured, tap: Tap, end: Int) -> Int {
+  range_list(0, end).count(other => are_neighbors(tap, other) and measured[other] is not none)
 }
