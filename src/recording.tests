@@ -1,4 +1,5 @@
 import ./pattern
+import ./strength
 
 fn tap_named(name: Str) -> Tap { tower.find_tap(name) else panic("no such tap") }
 
@@ -156,4 +157,13 @@ fn expect_plain_report(state: Tunnel, blocks: [Tap], seconds: Seconds) {
   expect report.substituted == tower.taps_where(tap => blocks.has(tap))
   open = tower.taps_where(tap => not blocks.has(tap))
   expect open.map(tap => traces[tap].lowest).min() == report.peak.pressure
+}
+
+// This goes by what the scanner finds, and not by `true_loads`, which the limits come from.
+test "a recording at the speed limit finds 30 N at most, give or take its gusts" {
+  angle = each(0..36) * 100
+  limit = strength.speed_limit(angle)
+  force = record(running_at(limit, angle), 0, 10).loads.force_newtons()
+  expect force < 30.1
+  if limit < units.top_speed { expect force > 29.6 }
 }

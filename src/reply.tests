@@ -14,3 +14,19 @@ test "a report is written in newtons, newton meters and pascals" {
       + " force_north_n=4.001 twist_nm=-0.0613 peak_suction_pa=412.3 peak_tap=E6A substituted=N1A,W6D"
   expect recorded(Report { ..report, substituted: [] }).ends_with(" substituted=none")
 }
+
+test "a report names each substituted tap, however many there are" {
+  peak = Peak { tap: 0, pressure: 0 }
+  loads = Loads { east_nn: 0, north_nn: 0, twist_nn_mm: 0 }
+  var report = Report { setting: Setting { speed: 0, angle: 0 }, loads, peak, substituted: [] }
+  var names = List<Text>()
+  for face in ["N", "E", "S", "W"] {
+    for row in 1..=6 {
+      for column in ["A", "B", "C", "D"] {
+        report.substituted.push(names.size)
+        names.push("{face}{row}{column}")
+        expect recorded(report).ends_with(" substituted={names.join(",")}")
+      }
+    }
+  }
+}

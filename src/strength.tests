@@ -11,3 +11,17 @@ test "at every angle, the limit is the last speed that keeps the force within 30
 test "the narrow side takes more wind than the broad one" {
   expect speed_limit(900) > speed_limit(0)
 }
+
+// The limits are worked out from the top speed, as if a slower wind could never push harder.
+test "no speed under the limit overloads the model either" {
+  angle = each(0..24) * 150
+  for speed in 0..=speed_limit(angle) {
+    expect pattern.true_loads(speed, angle).force_newtons() <= 30.0
+  }
+}
+
+test "force grows with the square of the speed" (speed: Speed, angle: Angle) {
+  share = F64(speed) / F64(top_speed)
+  expected = pattern.true_loads(top_speed, angle).force_newtons() * share * share
+  expect (pattern.true_loads(speed, angle).force_newtons() - expected).abs() < 0.001
+}
