@@ -1,0 +1,157 @@
+// A slow, plain tunnel that's written from README.md and NOTES.md, for tunnel.tests to compare the
+// real one with. It lists every step that the fan and the table take, and shares only the speed
+// limits, the taps and the scanner with it.
+import ./motion
+import ./scanner { Scanner }
+import ./strength { speed_limit }
+import ./tower { Tap, tap_count }
+
+data Point { time: Int, speed: Int, angle: Int }
+
+pub type Model {
+  scanner: Scanner,
+  path: List<Point> = [Point { time: 0, speed: 0, angle: 0 }],  // This ends at the target.
+  fan_stopped_at: Int? = none,
+  zeroed_at: Int? = none,
+  blocked: List<Tap> = [],
+}
+
+pub fn Model.new(seed: Int) -> Model { Model { scanner: Scanner { seed } } }
+
+fn Model.target(self) -> Point { @path[@path.size - 1] }
+
+fn Model.at(self, now: Int) -> Point {
+  @path.last_where(point => point.time <= now) else panic("the path starts at 0")
+}
+
+pub fn Model.settled_at(self) -> Int { @target().time + 3000 }
+
+fn Model.is_still(self, now: Int) -> Bool {
+  @target().speed == 0 and (@fan_stopped_at is not some(time) or now >= time + 3000)
+}
+
+pub fn Model.set_speed(edit self, now: Int, speed: Int) -> Text {
+  @request(now, speed, @target().angle)
+}
+
+pub fn Model.set_angle(edit self, now: Int, angle: Int) -> Text {
+  @request(now, @target().speed, angle)
+}
+
+fn Model.request(edit self, now: Int, speed: Int, angle: Int) -> Text {
+  if speed > speed_limit(angle) { return "refused overload" }
+  if (speed, angle) != (@target().speed, @target().angle) {
+    from = Point { ..@at(now), time: now }
+    if speed == 0 and (@target().speed > 0 or from.speed > 0) {
+      @fan_stopped_at = now + 50 * from.speed
+    }
+
+    @path = plan(from, speed, angle)
+  }
+
+  "{@settled()} settles_in={seconds(@settled_at() - now)}"
+}
+
+fn plan(from: Point, speed: Int, angle: Int) -> List<Point> {
+  step = if (angle - from.angle).floor_mod(3600) <= 1800 { 1 } else { -1 }
+  var turn: List<Int> = [from.angle]
+  while turn.last() != angle { turn.push((from.angle + step * turn.size).floor_mod(3600)) }
+
+  var path: List<Point> = [from], point = from
+  lowest = turn.map(passed => speed_limit(passed)).min() else panic("a turn has a start")
+  while point.speed > min(speed, lowest) {
+    point = Point { ..point, time: point.time + 50, speed: point.speed - 1 }
+    path.push(point)
+  }
+
+  for passed in turn[1..] {
+    point = Point { ..point, time: point.time + 10, angle: passed }
+    path.push(point)
+  }
+
+  while point.speed < speed {
+    point = Point { ..point, time: point.time + 50, speed: point.speed + 1 }
+    path.push(point)
+  }
+
+  path
+}
+
+pub fn Model.zero(edit self, now: Int) -> Text {
+  if not @is_still(now) { return "refused air_moving" }
+  @zeroed_at = now
+  "ok zero_expires_in=600.0"
+}
+
+pub fn Model.set_blocked(edit self, tap: Tap, is_blocked: Bool) -> Text {
+  @blocked.retain(other => other != tap)
+  if is_blocked { @blocked.push(tap) }
+  "ok blocked={@blocked_names()}"
+}
+
+pub fn Model.settled(self) -> Text {
+  "ok speed={tenths(@target().speed)} angle={tenths(@target().angle)}"
+}
+
+pub fn Model.status(self, now: Int) -> Text {
+  expires_in = @zeroed_at.map(time => seconds(time + 600_000 - now)) else "none"
+  "ok speed={tenths(@at(now).speed)} angle={tenths(@at(now).angle)}"
+    + " target_speed={tenths(@target().speed)} target_angle={tenths(@target().angle)}"
+    + " settles_in={seconds(@settled_at() - now)}"
+    + " air={if @is_still(now) { "still" } else { "moving" }}"
+    + " zero_expires_in={expires_in} blocked={@blocked_names()}"
+}
+
+// The reply to a recording, and when it comes.
+pub fn Model.record(self, now: Int, length_ms: Int) -> (Text, Int) {
+  zeroed_at = @zeroed_at else return ("refused not_zeroed", now)
+  start = max(now, @settled_at())
+  end = start + length_ms
+  if end > zeroed_at + 600_000 { return ("refused zero_expired", now) }
+
+  zero = @scanner.take_zero(zeroed_at)
+  setting = motion.Setting { speed: @target().speed, angle: @target().angle }
+  traces = List.filled_by(tap_count, tap => @scanner.trace(tap, setting, zero, start, end))
+  open = tower.taps_where(tap => @is_open(tap))
+  var pushes = Map<Text, Int>(), twist = 0
+  for tap in 0..tap_count {
+    sources = open.filter(other => if @is_open(tap) {
+      other == tap
+    } else {
+      tower.are_neighbors(tap, other)
+    })
+
+    if sources.is_empty() { return ("refused isolated_tap", end) }
+    push = sources.sum(source => Int(traces[source].mean)) / sources.size * tower.area_mm2(tap)
+    pushes.get_or_insert(tower.name(tap)[..1], 0) += push
+    twist += push * tower.offset_mm(tap)
+  }
+
+  east = pushes["W"] - pushes["E"]
+  north = pushes["S"] - pushes["N"]
+  peak = open.min_by(tap => traces[tap].lowest) else panic("some tap is open")
+  reply = "{@settled()} force_n={(F64(east).hypot(F64(north)) / 1e9).to_fixed(3)}"
+    + " force_east_n={decimal(east, 1_000_000, 3)} force_north_n={decimal(north, 1_000_000, 3)}"
+    + " twist_nm={decimal(twist, 100_000_000, 4)}"
+    + " peak_suction_pa={decimal(-traces[peak].lowest, 100, 1)} peak_tap={tower.name(peak)}"
+    + " substituted={@blocked_names()}"
+  (reply, end)
+}
+
+fn Model.is_open(self, tap: Tap) -> Bool { not @blocked.has(tap) }
+
+fn Model.blocked_names(self) -> Text {
+  if @blocked.is_empty() { return "none" }
+  @blocked.sorted().map(tap => tower.name(tap)).join(",")
+}
+
+pub fn tenths(count: Int) -> Text { decimal(count, 1, 1) }
+
+fn seconds(ms: Int) -> Text { tenths(max(ms, 0).ceil_div(100)) }
+
+// `step` is how much of the amount makes one of the last digit.
+fn decimal(amount: Int, step: Int, places: Int) -> Text {
+  steps = amount.mul_div(1, step, :half_even) else panic("dividing can't overflow")
+  whole = 10.pow(places)
+  "{if steps < 0 { "-" } else { "" }}{steps.abs() / whole}.{(steps.abs() % whole).zero_pad(places)}"
+}
