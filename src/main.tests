@@ -2,6 +2,7 @@
 // race can be repeated.
 import tasks
 import server/scenarios { checkpoint, close, send_sigterm, wait, write_bytes, write_bytes_until }
+import ./pattern
 
 fn with_server(scenario: fn()) {
   scenarios.run(main, settings: ["--listen", "127.0.0.1:8090"], scenario)
@@ -204,5 +205,66 @@ test "a shutdown doesn't wait for a client that is idle or waiting" with scenari
     expect since.exit_codes() == [0]
     expect checkpoint().at - since.at < 1000
     expect exchange("waiter", "") == "error shutting_down the server is stopping"
+  })
+}
+
+test "every kind of change interrupts a recording, even in its last second" with scenarios {
+  with_server(() => {
+    expect ask("zero").starts_with("ok ")
+    close("script")
+    expect write_bytes("recorder", "record 300\n", each(1s, 299s)).bytes() == ""
+    expect ask(each("speed 0.1", "angle 0.1", "zero", "block N1A", "unblock N5B"))
+      .starts_with("ok ")
+    expect write_bytes("recorder", "", 10ms).bytes().starts_with("refused interrupted ")
+  })
+}
+
+test "a question, a refusal or a repeated request leaves a recording alone" with scenarios {
+  with_server(() => {
+    expect ask("zero").starts_with("ok ")
+    expect ask("speed 10").starts_with("ok ")
+    expect write_bytes("recorder", "record 20\n", 10s).bytes() == ""
+    for line in ["status", "limit 90", "tap N1A", "wait", "record 1"] {
+      expect ask(line).starts_with("ok ")
+    }
+
+    for line in ["speed 10", "angle 0", "block N5B", "unblock N1A"] {
+      expect ask(line).starts_with("ok ")
+    }
+
+    for line in ["speed 30", "zero"] { expect ask(line).starts_with("refused ") }
+    expect exchange("recorder", "").starts_with("ok speed=10.0 angle=0.0 force_n=")
+  })
+}
+
+test "the longest recording takes its five minutes, and finds the pattern's loads" with scenarios {
+  with_server(() => {
+    for line in ["unblock N5B", "unblock E2D", "zero", "angle 202.5", "speed 23", "wait"] {
+      expect ask(line).starts_with("ok ")
+    }
+
+    expect write_bytes("script", "record 300\n", 299_900ms).bytes() == ""
+    reply = write_bytes("script", "", 200ms).bytes().utf8_lossy().trim()
+    truth = pattern.true_loads(230, 2025)
+    expect (number_in(reply, "force_east_n") - F64(truth.east_nn) / 1e9).abs() < 0.02
+    expect (number_in(reply, "force_north_n") - F64(truth.north_nn) / 1e9).abs() < 0.02
+    expect (number_in(reply, "twist_nm") - F64(truth.twist_nn_mm) / 1e12).abs() < 0.001
+  })
+}
+
+test "a zero that races with the fan's start is either kept or refused" with scenarios {
+  with_server(() => {
+    lines = ["zero\n", "speed 10\n", "zero\n"]
+    replies = simulate(only: [], () => tasks.map_index(3, i => exchange("script-{i}", lines[i])))
+    zeros = [replies[0], replies[2]]
+    expect replies[1].starts_with("ok ")
+    expect zeros.all(
+      reply => reply == "ok zero_expires_in=600.0" or reply.starts_with("refused air_moving ")
+    )
+
+    // Whichever came first, the server remembers what it told them.
+    expect ask("zero").starts_with("refused air_moving ")
+    expect ask("status").contains(" zero_expires_in=none ")
+      == zeros.all(reply => reply.starts_with("refused "))
   })
 }

@@ -41,6 +41,16 @@ pub fn handle_connection(edit connection: Connection, clock: TunnelClock) {
 }
 
 fn run(edit connection: Connection, clock: TunnelClock, request: Command) -> Text {
+  // A command makes no change but the one that it asks for.
+  claim before Tunnel.set_speed(_, _, speed) { request == :set_speed(speed) }
+  claim before Tunnel.set_angle(_, _, angle) { request == :set_angle(angle) }
+  claim before Tunnel.take_zero(_, _) { request is :zero }
+  claim before Tunnel.set_blocked(_, tap, is_blocked) { request == :set_blocked(tap, is_blocked) }
+
+  // A recording is as long as was asked for, and its reply is of the report that was accepted.
+  claim before recording.schedule(_, _, seconds) { request == :record(seconds) }
+  claim before reply.recorded(report) { recording.Recording.finish returned report }
+
   match request {
     :describe_tap(tap) => reply.tap_description(tap)
     :show_limit(angle) => reply.limit(angle)
@@ -69,6 +79,9 @@ fn run(edit connection: Connection, clock: TunnelClock, request: Command) -> Tex
 }
 
 fn record(edit connection: Connection, clock: TunnelClock, seconds: Seconds) -> Report {
+  // It starts no earlier than it was asked for.
+  claim before recording.schedule(_, time, _) { TunnelClock.now returned time }
+
   // It's judged by the tunnel as it was when the wait ended, and by the clock.
   claim before recording.Recording.finish(_, state, time) {
     last wait_for returned state and last TunnelClock.now returned time
