@@ -3,6 +3,8 @@
 import tasks
 import server/scenarios { checkpoint, close, send_sigterm, wait, write_bytes, write_bytes_until }
 import ./pattern
+import ./scanner { Scanner }
+import ./motion
 
 fn with_server(scenario: fn()) {
   scenarios.run(main, settings: ["--listen", "127.0.0.1:8090"], scenario)
@@ -266,5 +268,29 @@ test "a zero that races with the fan's start is either kept or refused" with sce
     expect ask("zero").starts_with("refused air_moving ")
     expect ask("status").contains(" zero_expires_in=none ")
       == zeros.all(reply => reply.starts_with("refused "))
+  })
+}
+
+// The sensors that drift down the fastest, which rounding could put in any order.
+fn sinking_taps(seed: Int) -> List<Text> {
+  sensors = Scanner { seed }
+  still = motion.Setting { speed: 0, angle: 0 }
+  lows = List.filled_by(
+    tower.tap_count,
+    tap => sensors.trace(tap, still, sensors.take_zero(0), 0, 300_000).lowest,
+  )
+  tower.taps_where(tap => lows.all(low => lows[tap] <= low + 3)).map(tap => tower.name(tap))
+}
+
+test "the seed picks the sensors, whose drift is the only suction in still air" with scenarios {
+  expected = sinking_taps(2)
+  expect not sinking_taps(1).any(name => expected.has(name))
+  scenarios.run(main, settings: ["--listen", "127.0.0.1:8090", "--seed", "2"], () => {
+    expect ask("zero").starts_with("ok ")
+    reply = ask("record 300")
+    expect expected.any(name => reply.contains(" peak_tap={name} "))
+
+    // The fastest drift is 0.35 Pa in five minutes, which may round either way.
+    expect 0.3 <= number_in(reply, "peak_suction_pa") <= 0.4
   })
 }

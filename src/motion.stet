@@ -137,8 +137,19 @@ pub spec fn Motion.takes_over(self, earlier: Motion, now: Time) -> Bool {
 fn lowest_limit(from: Angle, to: Angle) -> Speed {
   claim is_safe_to_turn(from, to, result)
 
+  // The fan isn't slowed more than it has to be.
+  claim any steps in 0..=turn_between(from, to).abs() {
+    result == speed_limit(turned(from, to, steps))
+  }
+
   var lowest: Speed = units.top_speed
   for steps in 0..turn_between(from, to).abs() + 1 {
+    invariant if steps == 0 {
+      lowest == units.top_speed
+    } else {
+      any done in 0..steps { lowest == speed_limit(turned(from, to, done)) }
+    }
+
     lowest = min(lowest, speed_limit(turned(from, to, steps)))
   }
 

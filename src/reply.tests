@@ -15,9 +15,11 @@ test "a report is written in newtons, newton meters and pascals" {
   expect recorded(Report { ..report, substituted: [] }).ends_with(" substituted=none")
 }
 
-test "a report names each substituted tap, however many there are" {
-  peak = Peak { tap: 0, pressure: 0 }
-  loads = Loads { east_nn: 0, north_nn: 0, twist_nn_mm: 0 }
+test "a report names each substituted tap and keeps its numbers, however many there are" {
+  peak = Peak { tap: 0, pressure: -1000 }
+  loads = Loads { east_nn: 3_000_000_000, north_nn: 4_000_000_000, twist_nn_mm: 1_000_000_000 }
+  start = "ok speed=0.0 angle=0.0 force_n=5.000 force_east_n=3.000 force_north_n=4.000"
+    + " twist_nm=0.0010 peak_suction_pa=1.0 peak_tap=N1A"
   var report = Report { setting: Setting { speed: 0, angle: 0 }, loads, peak, substituted: [] }
   var names = List<Text>()
   for face in ["N", "E", "S", "W"] {
@@ -25,7 +27,7 @@ test "a report names each substituted tap, however many there are" {
       for column in ["A", "B", "C", "D"] {
         report.substituted.push(names.size)
         names.push("{face}{row}{column}")
-        expect recorded(report).ends_with(" substituted={names.join(",")}")
+        expect recorded(report) == "{start} substituted={names.join(",")}"
       }
     }
   }
