@@ -36,10 +36,7 @@ pub proof fn is_never_overloaded(run: [Entry], time: Time) {
   claim turn_between(actual(run, time).angle, actual(run, time + 1).angle).abs() <= 1
 
   motion.moves_by_single_steps(run[run.size - 1].tunnel.motion, time)
-  if run.size > 1 {
-    is_never_overloaded(run[..run.size - 1], time)
-    motion.moves_by_single_steps(run[run.size - 2].tunnel.motion, time)
-  }
+  if run.size > 1 { is_never_overloaded(run[..run.size - 1], time) }
 }
 
 // When the zero was taken, the fan was off and had been for three seconds.

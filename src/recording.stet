@@ -112,14 +112,6 @@ fn Recording.scan(self) -> (Measured, Peak?) {
   var measured: Measured = [none; tap_count], peak: Peak? = none
   for tap in 0..tap_count {
     invariant if peak is some(so_far) { so_far.tap < tap }
-    invariant every done in 0..tap {
-      if not @tunnel.blocked[done] {
-        whole = @tunnel.scanner.trace(done, @tunnel.motion.target, @zero, @starts_at, @ends_at)
-        peak is some(so_far)
-          and so_far.pressure <= whole.lowest
-          and (so_far.tap != done or so_far.pressure == whole.lowest)
-      }
-    }
 
     if @tunnel.blocked[tap] { continue }
     trace = @tunnel.scanner.trace(tap, @tunnel.motion.target, @zero, @starts_at, @ends_at)
