@@ -50,22 +50,52 @@ in newton meters, with clockwise from above positive. Peak suction is the deepes
 tap that isn't blocked, in pascals below static pressure.
 
 ## What's proved
-- A speed or an angle is refused exactly when the requested pair is over the limit. The actual speed
-  is within the actual angle's limit at every moment of a move, and neither ever jumps (src/motion.stet).
-- A zero is taken only if the fan is off, and has been for three seconds (src/tunnel.stet).
-- A recording is accepted only if it ran to its end with the tunnel unchanged, the speed and angle
-  were those that it names from three seconds before it began, and its zero was at most ten minutes
-  old at the end (src/recording.stet).
-- A report lists exactly the blocked taps. Filling in leaves measured taps alone, keeps each estimate
-  within the range of its measured neighbors, and fails just when a blocked tap has none
-  (src/substitution.stet).
-- Summing counts each tap's pressure once, times its area, and for twist times its offset (src/loads.stet).
+**Commands** (src/tunnel.stet, src/talk.stet)
+- A speed or an angle is refused exactly when the requested pair is over the limit, and a zero exactly
+  when the air counts as moving. A refusal changes nothing.
+- `speed` and `angle` change only the move, `zero` only the zero, and `block` and `unblock` only their
+  tap. No other command calls those four changes. Repeating a speed, an angle or a block changes nothing.
+- Every change to the shared tunnel, including one that's added later, keeps `Tunnel.may_become`: a
+  new move starts at the clock's time from where the last one had got to, a new zero is dated then and
+  needs still air, and a change of taps is counted.
+
+**Any run of such changes** (src/history.stet, src/motion.stet)
+- The actual speed is within the actual angle's limit at every moment, and neither ever jumps.
+- When a zero was taken, the fan was off and had been for three seconds.
+- The speed and angle were those that a report names, from three seconds before its recording began
+  until it ended.
+- A move settles within 51 seconds. Once it has settled at a speed of 0, the air counts as still.
+
+**Recordings** (src/recording.stet, src/scanner.stet, src/substitution.stet, src/loads.stet)
+- A recording starts just if there's a zero that will be at most ten minutes old at its end. It's then
+  accepted just if the tunnel is as it was, and each blocked tap has a neighbor that isn't.
+- Each open tap is read 100 times for each second that was asked for. Its pressure is the mean of all
+  those readings, less its zero, and the report's peak is the deepest reading at any open tap.
+- A report lists exactly the blocked taps. Each gets the mean of its measured neighbors, which is
+  within their range, and measured taps are left alone.
+- A report's force and twist count each of those pressures once, times its tap's area, and for twist
+  times its offset.
+
+**Where the proofs stop**
+- They're about calls that return, and don't rule out a panic, which would end one connection.
+- They take as given the table of speed limits, the taps' areas, offsets and neighbors, and what a
+  sensor reads. They begin at a parsed command, and end at the report that's handed over for wording.
+- The proofs about a run suppose that it starts from a fresh tunnel, is changed only by `may_become`,
+  and has a clock that never goes back. The first two are proved of `new_tunnel` and `talk.change`, but
+  that the server is such a run is an argument on paper.
+
+## What's checked at run time
+- A move doesn't start before the one that it replaces, and a recording isn't accepted before its end.
+- Each reading is within the scanner's range.
 
 ## What's only tested
-- That the limits keep the mean force within 30 N, which is tried at all 3,600 angles.
-- The taps' areas, offsets and neighbors, the pressure pattern, and the sensors' drift and gusts.
-- That a report's numbers come from the zeroed samples and match the pattern, that an estimate is
-  the mean of its neighbors, and that the peak is the deepest sample.
-- That air does become still, and that a sound recording is accepted.
-- The protocol: parsing, units and wording, the clock, waiting, scripts that race, and shutdown.
-  test/sweep.py runs the built server around the compass, and makes 100 of the longest recordings at once.
+- That the limits keep the mean force within 30 N. That's tried at the limit of all 3,600 angles, at
+  every lower speed of 24 angles, and by real recordings at 36.
+- The taps' areas, offsets and neighbors, which are tried for every tap.
+- The pressure pattern, and the sensors' drift and gusts, including that a reading is of the right
+  wind and moment, and that a zero takes off a sensor's own error.
+- The exact rates and times of a move, and each reply's units and wording. src/tunnel.tests compares
+  them with a plain model (src/model.tests) over generated runs of commands.
+- That a change interrupts a recording at once, and even if it's undone.
+- The protocol: parsing, the clock, waiting, scripts that race, and shutdown. test/sweep.py runs the
+  built server around the compass, and makes 100 of the longest recordings at once.
