@@ -55,9 +55,9 @@ tap that isn't blocked, in pascals below static pressure.
   when the air counts as moving. A refusal changes nothing.
 - `speed` and `angle` change only the move, `zero` only the zero, and `block` and `unblock` only their
   tap. No other command calls those four changes. Repeating a speed, an angle or a block changes nothing.
-- Every change to the shared tunnel, including one that's added later, keeps `Tunnel.may_become`: a
-  new move starts at the clock's time from where the last one had got to, a new zero is dated then and
-  needs still air, and a change of taps is counted.
+- Every `shared_state.change` of the tunnel, including one that's added later, keeps
+  `Tunnel.may_become`: a new move starts at the clock's time from where the last one had got to, a new
+  zero is dated then and needs still air, and a change of taps is counted.
 
 **Any run of such changes** (src/history.stet, src/motion.stet)
 - The actual speed is within the actual angle's limit at every moment, and neither ever jumps.
