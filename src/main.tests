@@ -294,3 +294,38 @@ test "the seed picks the sensors, whose drift is the only suction in still air" 
     expect 0.3 <= number_in(reply, "peak_suction_pa") <= 0.4
   })
 }
+
+// Sends the two lines by turns, at even gaps. Each has its own connection, since an exchange takes
+// 100 ms. So this returns 100 ms after the last one is sent.
+fn alternate(lines: [Str; 2], gap: Duration, length: Duration) {
+  replies = tasks.map_index(length / gap + 1, i => {
+    _ = tasks.sleep(gap * i)
+    exchange("trimmer-{i}", "{lines[i % 2]}\n")
+  })
+
+  expect replies.all(reply => reply.starts_with("ok "))
+}
+
+test "the fan stops on time while other scripts keep adjusting the angle" with scenarios {
+  with_server(() => {
+    for line in ["speed 4", "wait", "speed 0"] { expect ask(line).starts_with("ok ") }
+    alternate(["angle 0.1", "angle 0.2"], 40ms, 5s)
+    expect ask("status").starts_with("ok speed=0.0 ")
+    expect ask("zero") == "ok zero_expires_in=600.0"
+  })
+}
+
+// In these two, a millisecond of network delay can tip the last digit.
+test "the fan keeps its pace while its target is trimmed" with scenarios {
+  with_server(() => {
+    alternate(["speed 15", "speed 15.1"], each(40ms, 80ms), 2s)
+    expect 4.1 <= number_in(ask("status"), "speed") <= 4.3
+  })
+}
+
+test "the table keeps its pace while its target is trimmed" with scenarios {
+  with_server(() => {
+    alternate(["angle 90", "angle 90.1"], 8ms, 1s)
+    expect 10.9 <= number_in(ask("status"), "angle") <= 11.1
+  })
+}
