@@ -126,12 +126,21 @@ pub fn Motion.redirected(self, now: Time, target: Setting) -> Motion fails Overl
   Motion { started_at: now, from, turning_speed, target, still_at }
 }
 
-// This move starts now, from just where the earlier one has got to. And it doesn't make moving air
-// count as still in under three seconds.
+// This move starts now, from just where the earlier one has got to.
 pub spec fn Motion.takes_over(self, earlier: Motion, now: Time) -> Bool {
-  @started_at == now and @at(now) == earlier.at(now) and every time: Time {
+  // It doesn't make moving air count as still in under three seconds.
+  lets_air_die_down = every time: Time {
     if time < now + 3000 and @is_air_still(time) { earlier.is_air_still(time) }
   }
+
+  // A fan that's above both moves' targets slows just as it would have.
+  keeps_slowing = every time: Time {
+    if time >= now and earlier.at(time).speed > max(@target.speed, earlier.target.speed) {
+      @at(time).speed == earlier.at(time).speed
+    }
+  }
+
+  @started_at == now and @at(now) == earlier.at(now) and lets_air_die_down and keeps_slowing
 }
 
 fn lowest_limit(from: Angle, to: Angle) -> Speed {

@@ -79,3 +79,25 @@ test "still air has had no fan for three seconds, and settling at zero always gi
     }
   }
 }
+
+// Each detour is taken back in the same millisecond, so any difference is travel that was lost.
+test "a move loses none of its way, however often it's redirected" (
+  first: Setting,
+  second: Setting,
+  detours: List<(Setting, u8)>,
+) {
+  start = Motion.at_rest().redirected(0, within_limit(first))
+  undisturbed = start.redirected(later, within_limit(second))
+  var motion = undisturbed, now = later + each(0, 5000, 15_000)
+  for (detour, pause_ms) in detours {
+    now += pause_ms
+    motion = motion.redirected(now, within_limit(detour)).redirected(now, undisturbed.target)
+    expect motion.at(now) == undisturbed.at(now)
+  }
+
+  for time in now..now + 48_000 by 37 { expect motion.at(time) == undisturbed.at(time) }
+}
+
+fn within_limit(setting: Setting) -> Setting {
+  Setting { ..setting, speed: min(setting.speed, speed_limit(setting.angle)) }
+}
