@@ -23,6 +23,9 @@ SPEC.md is a brief, so these were decided here. The owner may want them otherwis
 ## Other rules
 - The fan changes speed by 2 m/s each second, and the table turns 10 degrees each second, the shorter
   way. A half turn goes clockwise. The table doesn't turn while the fan is changing speed.
+  A new request carries on from just where they are, however soon it follows the last.
+- `status` rounds the actual speed up, so it only shows 0.0 once the fan has stopped. It rounds the
+  angle to the nearest 0.1, and that's the angle whose limit applies during a turn.
 - The tunnel has settled three seconds after a move ends. Asking for the current target again doesn't
   start that over.
 - An angle is refused if the speed that was last requested would overload the model there.

@@ -42,9 +42,9 @@ test "the fan and the table take time to get there" with scenarios {
     expect ask("angle 45") == "ok speed=0.0 angle=45.0 settles_in=7.5"
     expect ask("wait") == "ok speed=0.0 angle=45.0"
     expect ask("speed 12") == "ok speed=12.0 angle=45.0 settles_in=9.0"
-    wait(1900ms)  // `ask` has already taken 100 ms.
+    wait(1925ms)  // `ask` has already taken 100 ms, so this is halfway from 4.0 m/s to 4.1.
     expect ask("status")
-      == "ok speed=4.0 angle=45.0 target_speed=12.0 target_angle=45.0 settles_in=7.0"
+      == "ok speed=4.1 angle=45.0 target_speed=12.0 target_angle=45.0 settles_in=7.0"
         + " air=moving zero_expires_in=none blocked=N5B,E2D"
   })
 }
@@ -102,13 +102,13 @@ test "a recording waits for the tunnel to settle, and then for its own length" w
   with_server(() => {
     expect ask("zero").starts_with("ok ")
     expect ask("angle 30").starts_with("ok ")
-    expect ask("speed 20").starts_with("ok ")
     since = checkpoint()
+    expect ask("speed 20").starts_with("ok ")
     expect ask("record 10").starts_with("ok speed=20.0 angle=30.0 force_n=22.")
 
-    // The turn takes 3 s, the fan 10 s and the settling 3 s. The move began 200 ms before `since`,
+    // The turn takes 3 s, the fan 10 s and the settling 3 s. The turn began 100 ms before `since`,
     // and `ask` returns 100 ms late. A timer can round up by a millisecond.
-    expect 0 <= checkpoint().at - since.at - (16_000 - 200 + 10_000 + 100) <= 1
+    expect 0 <= checkpoint().at - since.at - (16_000 - 100 + 10_000 + 100) <= 1
   })
 }
 

@@ -1,16 +1,23 @@
 // A slow, plain tunnel that's written from README.md and NOTES.md, for tunnel.tests to compare the
-// real one with. It lists every step that the fan and the table take, and shares only the speed
-// limits, the taps and the scanner with it.
+// real one with. It lists where the fan and the table are at every millisecond, and shares only the
+// speed limits, the taps and the scanner with it.
 import ./motion
 import ./scanner { Scanner }
 import ./strength { speed_limit }
 import ./tower { Tap, tap_count }
 
-data Point { time: Int, speed: Int, angle: Int }
+// In millimeters per second, and thousandths of a degree.
+data Point { speed: Int, angle: Int }
+
+// In tenths, as replies show them.
+fn Point.shown_speed(self) -> Int { @speed.ceil_div(100) }
+fn Point.shown_angle(self) -> Int { (@angle + 50) / 100 % 3600 }
 
 pub type Model {
   scanner: Scanner,
-  path: List<Point> = [Point { time: 0, speed: 0, angle: 0 }],  // This ends at the target.
+  target: motion.Setting = motion.Setting { speed: 0, angle: 0 },
+  moved_at: Int = 0,
+  path: List<Point> = [Point { speed: 0, angle: 0 }],  // This runs from `moved_at` to the target.
   fan_stopped_at: Int? = none,
   zeroed_at: Int? = none,
   blocked: List<Tap> = [],
@@ -18,59 +25,60 @@ pub type Model {
 
 pub fn Model.new(seed: Int) -> Model { Model { scanner: Scanner { seed } } }
 
-fn Model.target(self) -> Point { @path[@path.size - 1] }
+fn Model.at(self, now: Int) -> Point { @path[min(now - @moved_at, @path.size - 1)] }
 
-fn Model.at(self, now: Int) -> Point {
-  @path.last_where(point => point.time <= now) else panic("the path starts at 0")
-}
-
-pub fn Model.settled_at(self) -> Int { @target().time + 3000 }
+pub fn Model.settled_at(self) -> Int { @moved_at + @path.size - 1 + 3000 }
 
 fn Model.is_still(self, now: Int) -> Bool {
-  @target().speed == 0 and (@fan_stopped_at is not some(time) or now >= time + 3000)
+  @target.speed == 0 and (@fan_stopped_at is not some(time) or now >= time + 3000)
 }
 
 pub fn Model.set_speed(edit self, now: Int, speed: Int) -> Text {
-  @request(now, speed, @target().angle)
+  @request(now, speed, @target.angle)
 }
 
 pub fn Model.set_angle(edit self, now: Int, angle: Int) -> Text {
-  @request(now, @target().speed, angle)
+  @request(now, @target.speed, angle)
 }
 
 fn Model.request(edit self, now: Int, speed: Int, angle: Int) -> Text {
   if speed > speed_limit(angle) { return "refused overload" }
-  if (speed, angle) != (@target().speed, @target().angle) {
-    from = Point { ..@at(now), time: now }
-    if speed == 0 and (@target().speed > 0 or from.speed > 0) {
-      @fan_stopped_at = now + 50 * from.speed
+  if (speed, angle) != (@target.speed, @target.angle) {
+    from = @at(now)
+    if speed == 0 and (@target.speed > 0 or from.speed > 0) {
+      @fan_stopped_at = now + from.speed / 2
     }
 
-    @path = plan(from, speed, angle)
+    @target = motion.Setting { speed, angle }
+    @moved_at = now
+    @path = plan(from, Point { speed: speed * 100, angle: angle * 100 })
   }
 
   "{@settled()} settles_in={seconds(@settled_at() - now)}"
 }
 
-fn plan(from: Point, speed: Int, angle: Int) -> List<Point> {
-  step = if (angle - from.angle).floor_mod(3600) <= 1800 { 1 } else { -1 }
+fn plan(from: Point, to: Point) -> List<Point> {
+  step = if (to.angle - from.angle).floor_mod(360_000) <= 180_000 { 10 } else { -10 }
   var turn: List<Int> = [from.angle]
-  while turn.last() != angle { turn.push((from.angle + step * turn.size).floor_mod(3600)) }
+  while turn.last() != to.angle {
+    turn.push((from.angle + step * turn.size).floor_mod(360_000))
+  }
 
   var path: List<Point> = [from], point = from
-  lowest = turn.map(passed => speed_limit(passed)).min() else panic("a turn has a start")
-  while point.speed > min(speed, lowest) {
-    point = Point { ..point, time: point.time + 50, speed: point.speed - 1 }
+  lowest = turn.map(angle => 100 * speed_limit(Point { ..from, angle }.shown_angle())).min()
+    else panic("a turn has a start")
+  while point.speed > min(to.speed, lowest) {
+    point.speed -= 2
     path.push(point)
   }
 
   for passed in turn[1..] {
-    point = Point { ..point, time: point.time + 10, angle: passed }
+    point.angle = passed
     path.push(point)
   }
 
-  while point.speed < speed {
-    point = Point { ..point, time: point.time + 50, speed: point.speed + 1 }
+  while point.speed < to.speed {
+    point.speed += 2
     path.push(point)
   }
 
@@ -90,13 +98,13 @@ pub fn Model.set_blocked(edit self, tap: Tap, is_blocked: Bool) -> Text {
 }
 
 pub fn Model.settled(self) -> Text {
-  "ok speed={tenths(@target().speed)} angle={tenths(@target().angle)}"
+  "ok speed={tenths(@target.speed)} angle={tenths(@target.angle)}"
 }
 
 pub fn Model.status(self, now: Int) -> Text {
   expires_in = @zeroed_at.map(time => seconds(time + 600_000 - now)) else "none"
-  "ok speed={tenths(@at(now).speed)} angle={tenths(@at(now).angle)}"
-    + " target_speed={tenths(@target().speed)} target_angle={tenths(@target().angle)}"
+  "ok speed={tenths(@at(now).shown_speed())} angle={tenths(@at(now).shown_angle())}"
+    + " target_speed={tenths(@target.speed)} target_angle={tenths(@target.angle)}"
     + " settles_in={seconds(@settled_at() - now)}"
     + " air={if @is_still(now) { "still" } else { "moving" }}"
     + " zero_expires_in={expires_in} blocked={@blocked_names()}"
@@ -110,8 +118,7 @@ pub fn Model.record(self, now: Int, length_ms: Int) -> (Text, Int) {
   if end > zeroed_at + 600_000 { return ("refused zero_expired", now) }
 
   zero = @scanner.take_zero(zeroed_at)
-  setting = motion.Setting { speed: @target().speed, angle: @target().angle }
-  traces = List.filled_by(tap_count, tap => @scanner.trace(tap, setting, zero, start, end))
+  traces = List.filled_by(tap_count, tap => @scanner.trace(tap, @target, zero, start, end))
   open = tower.taps_where(tap => @is_open(tap))
   var pushes = Map<Text, Int>(), twist = 0
   for tap in 0..tap_count {

@@ -4,7 +4,7 @@
 // A move has three legs: the fan slows to a speed that's safe for the whole turn, the table turns,
 // and the fan speeds up to what was asked for. Any of them may be empty. Then the air settles.
 import ./strength { speed_limit }
-import ./units { Angle, Speed, Time, full_turn, turn_between }
+import ./units { Angle, Speed, Time, full_turn, top_speed, turn_between }
 
 const ms_per_speed_step = 50  // 2 m/s each second
 const ms_per_angle_step = 10  // 10 degrees each second
@@ -14,39 +14,64 @@ pub data Setting { speed: Speed, angle: Angle }
 
 pub data Overload { setting: Setting }
 
+// Just where the fan and the table are. The unit is what each covers in a millisecond, so a move
+// that's redirected between two steps of a Setting loses nothing.
+data Position { speed: FineSpeed, angle: FineAngle }
+
+const fine_top_speed = top_speed * ms_per_speed_step
+const fine_full_turn = full_turn * ms_per_angle_step
+
+type FineSpeed = Int where 0 <= it <= fine_top_speed
+type FineAngle = Int where 0 <= it < fine_full_turn
+
+fn Setting.position(self) -> Position {
+  Position { speed: @speed * ms_per_speed_step, angle: @angle * ms_per_angle_step }
+}
+
+// The speed is rounded up, so that it's only 0 once the fan has stopped.
+fn Position.setting(self) -> Setting {
+  Setting { speed: @speed.ceil_div(ms_per_speed_step), angle: nearest_angle(@angle) }
+}
+
+fn nearest_angle(angle: FineAngle) -> Angle {
+  (angle + ms_per_angle_step / 2) / ms_per_angle_step % full_turn
+}
+
+fn fine_limit(angle: FineAngle) -> FineSpeed {
+  speed_limit(nearest_angle(angle)) * ms_per_speed_step
+}
+
 // The clock can't get this far, and saying so shows that a move's times don't overflow.
 type StartTime = Time where it <= 1 << 60
 
 pub type Motion {
   pub readonly started_at: StartTime,
-  from: Setting,
-  turning_speed: Speed,
+  from: Position,
+  turning_speed: FineSpeed,
   pub readonly target: Setting,
   still_at: Time,  // when the air will have died down, if the target speed is zero
 }
-  claim is_safe(@from) and is_safe(@target)
-  claim @turning_speed <= @from.speed and @turning_speed <= @target.speed
-  claim is_safe_to_turn(@from.angle, @target.angle, @turning_speed)
+  claim @from.speed <= fine_limit(@from.angle) and is_safe(@target)
+  claim @turning_speed <= @from.speed and @turning_speed <= @target.position().speed
+  claim is_safe_to_turn(@from.angle, @target.position().angle, @turning_speed)
   claim if @target.speed == 0 and @from.speed > 0 {
-    @still_at >= @started_at + @from.speed * ms_per_speed_step + settling_ms
+    @still_at >= @started_at + @from.speed + settling_ms
   }
 
-  claim if @target.speed == 0 {
-    @still_at <= @started_at + @from.speed * ms_per_speed_step + settling_ms
-  }
+  claim if @target.speed == 0 { @still_at <= @started_at + @from.speed + settling_ms }
 
 pub spec fn is_safe(setting: Setting) -> Bool { setting.speed <= speed_limit(setting.angle) }
 
-spec fn is_safe_to_turn(from: Angle, to: Angle, speed: Speed) -> Bool {
-  every steps in 0..=turn_between(from, to).abs() { speed <= speed_limit(turned(from, to, steps)) }
+spec fn is_safe_to_turn(from: FineAngle, to: FineAngle, speed: FineSpeed) -> Bool {
+  every ms in 0..=fine_turn(from, to).abs() { speed <= fine_limit(turned(from, to, ms)) }
 }
 
 pub fn Motion.at_rest() -> Motion {
   rest = Setting { speed: 0, angle: 0 }
-  Motion { started_at: 0, from: rest, turning_speed: 0, target: rest, still_at: 0 }
+  Motion { started_at: 0, from: rest.position(), turning_speed: 0, target: rest, still_at: 0 }
 }
 
-// Where the fan and the table really are.
+// Where the fan and the table really are, in the steps that scripts see.
 pub fn Motion.at(self, now: Time) -> Setting {
   // The model isn't overloaded at any moment.
   claim is_safe(result)
@@ -54,34 +79,39 @@ pub fn Motion.at(self, now: Time) -> Setting {
   // Once it counts as settled, it has been just as requested for three seconds.
   claim if now >= @settled_at() - 3000 { result == @target }
 
+  @position_at(now).setting()
+}
+
+fn Motion.position_at(self, now: Time) -> Position {
+  claim result.speed <= fine_limit(result.angle)
+
+  to = @target.position()
   if now <= @started_at { return @from }
   if now < @slowed_at() {
-    return Setting { ..@from, speed: @from.speed - (now - @started_at) / ms_per_speed_step }
+    return Position { ..@from, speed: @from.speed - (now - @started_at) }
   }
 
   if now < @turned_at() {
-    steps = (now - @slowed_at()) / ms_per_angle_step
-    return Setting { speed: @turning_speed, angle: turned(@from.angle, @target.angle, steps) }
+    return Position {
+      speed: @turning_speed,
+      angle: turned(@from.angle, to.angle, now - @slowed_at()),
+    }
   }
 
   if now < @arrives_at() {
-    return Setting { ..@target, speed: @turning_speed + (now - @turned_at()) / ms_per_speed_step }
+    return Position { ..to, speed: @turning_speed + (now - @turned_at()) }
   }
 
-  @target
+  to
 }
 
-fn Motion.slowed_at(self) -> Time {
-  @started_at + (@from.speed - @turning_speed) * ms_per_speed_step
-}
+fn Motion.slowed_at(self) -> Time { @started_at + (@from.speed - @turning_speed) }
 
 fn Motion.turned_at(self) -> Time {
-  @slowed_at() + turn_between(@from.angle, @target.angle).abs() * ms_per_angle_step
+  @slowed_at() + fine_turn(@from.angle, @target.position().angle).abs()
 }
 
-fn Motion.arrives_at(self) -> Time {
-  @turned_at() + (@target.speed - @turning_speed) * ms_per_speed_step
-}
+fn Motion.arrives_at(self) -> Time { @turned_at() + (@target.position().speed - @turning_speed) }
 
 pub fn Motion.settled_at(self) -> Time {
   // The longest move slows from the top speed, makes a half turn and speeds up again.
@@ -117,12 +147,12 @@ pub fn Motion.redirected(self, now: Time, target: Setting) -> Motion fails Overl
   // Asking for the same again doesn't start the settling over.
   if target == @target { return self }
 
-  from = @at(now)
-  turning_speed = min(min(from.speed, target.speed), lowest_limit(from.angle, target.angle))
+  from = @position_at(now)
+  to = target.position()
+  turning_speed = min(min(from.speed, to.speed), lowest_limit(from.angle, to.angle))
 
   // Turning the table doesn't stir the air.
-  was_off = @target.speed == 0 and from.speed == 0
-  still_at = if was_off { @still_at } else { now + from.speed * ms_per_speed_step + settling_ms }
+  still_at = if @target.speed == 0 { @still_at } else { now + from.speed + settling_ms }
   Motion { started_at: now, from, turning_speed, target, still_at }
 }
 
@@ -143,31 +173,35 @@ pub spec fn Motion.takes_over(self, earlier: Motion, now: Time) -> Bool {
   @started_at == now and @at(now) == earlier.at(now) and lets_air_die_down and keeps_slowing
 }
 
-fn lowest_limit(from: Angle, to: Angle) -> Speed {
+fn lowest_limit(from: FineAngle, to: FineAngle) -> FineSpeed {
   claim is_safe_to_turn(from, to, result)
 
   // The fan isn't slowed more than it has to be.
-  claim any steps in 0..=turn_between(from, to).abs() {
-    result == speed_limit(turned(from, to, steps))
-  }
+  claim any ms in 0..=fine_turn(from, to).abs() { result == fine_limit(turned(from, to, ms)) }
 
-  var lowest: Speed = units.top_speed
-  for steps in 0..turn_between(from, to).abs() + 1 {
-    invariant if steps == 0 {
-      lowest == units.top_speed
+  var lowest: FineSpeed = fine_top_speed
+  for ms in 0..fine_turn(from, to).abs() + 1 {
+    invariant if ms == 0 {
+      lowest == fine_top_speed
     } else {
-      any done in 0..steps { lowest == speed_limit(turned(from, to, done)) }
+      any done in 0..ms { lowest == fine_limit(turned(from, to, done)) }
     }
 
-    lowest = min(lowest, speed_limit(turned(from, to, steps)))
+    lowest = min(lowest, fine_limit(turned(from, to, ms)))
   }
 
   lowest
 }
 
-// The angle after some steps of a turn.
-fn turned(from: Angle, to: Angle, steps: Int) -> Angle {
-  (if turn_between(from, to) < 0 { from - steps } else { from + steps }).floor_mod(full_turn)
+// The angle after some milliseconds of a turn.
+fn turned(from: FineAngle, to: FineAngle, ms: Int) -> FineAngle {
+  (if fine_turn(from, to) < 0 { from - ms } else { from + ms }).floor_mod(fine_full_turn)
+}
+
+// The shorter way round, with clockwise positive.
+fn fine_turn(from: FineAngle, to: FineAngle) -> Int {
+  clockwise = (to - from).floor_mod(fine_full_turn)
+  if clockwise <= fine_full_turn / 2 { clockwise } else { clockwise - fine_full_turn }
 }
 
 // The fan and the table never jump, so a turn can't skip over an angle.
