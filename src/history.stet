@@ -39,6 +39,18 @@ pub proof fn is_never_overloaded(run: [Entry], time: Time) {
   if run.size > 1 { is_never_overloaded(run[..run.size - 1], time) }
 }
 
+// Once the fan has been told to stop, it's off within 15 seconds. Only a request for a speed can
+// prevent that, however many other changes come.
+pub proof fn stops_on_time(run: [Entry], stop: Int, time: Time) {
+  require is_run(run), 0 <= stop < run.size, time >= run[stop].since + 15_000
+  require every at in stop..run.size { run[at].tunnel.motion.target.speed == 0 }
+
+  claim actual(run, time).speed == 0
+
+  follows_the_last_move(run, time)
+  if run.size > stop + 1 { stops_on_time(run[..run.size - 1], stop, time) }
+}
+
 // When the zero was taken, the fan was off and had been for three seconds.
 pub proof fn is_zeroed_in_still_air(run: [Entry], time: Time) {
   require is_run(run)
@@ -83,6 +95,7 @@ proof fn follows_the_last_move(run: [Entry], time: Time) {
   require is_run(run)
 
   spec move = run[run.size - 1].tunnel.motion
+  claim move.started_at <= run[run.size - 1].since
   claim if time >= move.started_at { actual(run, time) == move.at(time) }
 
   if run.size > 1 { follows_the_last_move(run[..run.size - 1], time) }

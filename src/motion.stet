@@ -79,6 +79,9 @@ pub fn Motion.at(self, now: Time) -> Setting {
   // Once it counts as settled, it has been just as requested for three seconds.
   claim if now >= @settled_at() - 3000 { result == @target }
 
+  // The fan can stop from any speed in 15 seconds.
+  claim if @target.speed == 0 and now >= @started_at + 15_000 { result.speed == 0 }
+
   @position_at(now).setting()
 }
 
@@ -164,13 +167,17 @@ pub spec fn Motion.takes_over(self, earlier: Motion, now: Time) -> Bool {
   }
 
   // A fan that's above both moves' targets slows just as it would have.
+  higher_target = max(@target.speed, earlier.target.speed)
   keeps_slowing = every time: Time {
-    if time >= now and earlier.at(time).speed > max(@target.speed, earlier.target.speed) {
+    if time >= now and max(@at(time).speed, earlier.at(time).speed) > higher_target {
       @at(time).speed == earlier.at(time).speed
     }
   }
 
-  @started_at == now and @at(now) == earlier.at(now) and lets_air_die_down and keeps_slowing
+  @started_at == now
+    and @position_at(now) == earlier.position_at(now)
+    and lets_air_die_down
+    and keeps_slowing
 }
 
 fn lowest_limit(from: FineAngle, to: FineAngle) -> FineSpeed {
