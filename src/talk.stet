@@ -47,6 +47,12 @@ fn run(edit connection: Connection, clock: TunnelClock, request: Command) -> Tex
   claim before Tunnel.take_zero(_, _) { request is :zero }
   claim before Tunnel.set_blocked(_, tap, is_blocked) { request == :set_blocked(tap, is_blocked) }
 
+  // It's only answered with `ok` if the tunnel accepted that change.
+  claim if succeeds and request is :set_speed(_) { Tunnel.set_speed returned _ }
+  claim if succeeds and request is :set_angle(_) { Tunnel.set_angle returned _ }
+  claim if succeeds and request is :zero { Tunnel.take_zero returned _ }
+  claim if succeeds and request is :set_blocked(_, _) { Tunnel.set_blocked returned _ }
+
   // A recording is as long as was asked for, and its reply is of the report that was accepted.
   claim before recording.schedule(_, _, seconds) { request == :record(seconds) }
   claim before reply.recorded(report) { recording.Recording.finish returned report }
@@ -125,9 +131,13 @@ fn wait_for(
   clock: TunnelClock,
   due: pure fn(Tunnel) -> Time,
 ) -> Tunnel {
+  // It looks again after every wait, so a recording is never judged by a tunnel that has changed.
+  claim after Connection.wait_for returned _ { current_tunnel called }
+  claim if succeeds { last current_tunnel returned result }
+
   connection.flush()
   loop {
-    state = shared_state.read(Shared, current => current)
+    state = current_tunnel()
     time = due(state)
     left = clock.until(time)
     if left <= 0s { return state }
@@ -142,6 +152,8 @@ fn wait_for(
     )
   }
 }
+
+fn current_tunnel() -> Tunnel { shared_state.read(Shared, state => state) }
 
 // The listener calls this whenever a connection ends, unless handle_connection returned normally.
 pub fn send_goodbye(socket: net.Conn, reason: listener.EndReason) {
