@@ -3,12 +3,30 @@
 ## Open questions
 SPEC.md is a brief, so these were decided here. The owner may want them otherwise.
 
-- **What overloads the model?** A mean sideways force of over 30 N. Gusts and twist aren't rated.
+- **What overloads the model?** A mean sideways force of over 30 N. Gusts and twist aren't rated,
+  so a one-second recording at the limit can report 30.1 N.
 - **What if a turn passes through an angle that can't take the speed?** SPEC.md only refuses a speed
   at the requested angle. The turn is accepted, and the fan slows down for it.
 - **How long does a zero last?** Ten minutes, and a recording has to end within them.
 - **Who is in charge when several scripts connect?** All of them: there's one tunnel, and no sign-in
-  or lock. A change by one interrupts another's recording, so anyone can always stop the fan.
+  or lock. A change by one interrupts another's recording, so anyone can stop the fan, and anyone can
+  start it again.
+- **Should a script's queued commands run after it has gone, or been interrupted?** They do. Send
+  `record 300` and `speed 20` together, and kill the script. An operator's `speed 0` then gets `ok` and
+  ends the recording, and the queued `speed 20` starts the fan again at once. The server could drop the
+  queue after `interrupted`. Or it could drop it when a script closes its sending side, but that would
+  also cut off one that's still reading its replies.
+- **Should a recording end when its script goes?** It doesn't, for the same reason, and it keeps its
+  connection until it's done. Thousands of abandoned ones can fill the server for up to five minutes,
+  and then nobody new can connect to stop the fan.
+- **How many taps may be filled in?** Any number, if each has a measured neighbor. They're all named,
+  but the result can be far off. At 20 m/s and 10 degrees, blocking E1A to E6A takes 15% off the twist
+  and 22% off the peak suction. The server could refuse a recording with too many, or with any at a corner.
+- **When should a tap with no measured neighbor be reported?** When the recording ends, which can waste
+  five minutes and half of a zero's life. It could be refused at the start.
+- **May a finished recording be refused?** A change that comes just after its last sample, before the
+  server has picked it up, interrupts it. That's rare, and never gives a wrong result. To keep such a
+  recording, the tunnel would have to remember when each change was made.
 - **How does a tap get blocked?** Two are blocked at the start, and scripts can block and unblock
   any. The scanner knows which they are, and doesn't have to detect them.
 
@@ -33,9 +51,7 @@ SPEC.md is a brief, so these were decided here. The owner may want them otherwis
   Turning the table doesn't move it, and zeroing takes no time.
 - A recording is of the speed and angle that had been requested when it was asked for. Any change to
   those, the zero or the blocked taps interrupts it, even while it's waiting for the tunnel to settle.
-  So can one that comes just after its last sample, before a busy server has picked it up.
 - The scanner takes 100 samples a second. Recording in still air is allowed, and shows the drift.
-- A blocked tap gets the mean of the measured taps beside, above and below it on the same face. If it
-  has none, the recording is refused when it ends.
+- A blocked tap gets the mean of the measured taps beside, above and below it on the same face.
 - The tunnel keeps running when a script disconnects.
 - Commands are in lower case and taps in upper case. A blank line gets no reply.

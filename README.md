@@ -40,7 +40,7 @@ or `error CODE reason`. A refusal changes nothing. Times are in the tunnel's sec
 | `block TAP`, `unblock TAP` | Blocks or clears a tap. N5B and E2D start out blocked | |
 
 To zero again, send `speed 0`, `wait` and `zero`. After `error bad_argument` the connection stays
-open. It's closed after `unknown_command`, `too_long`, `full` and `shutting_down`, or a minute of
+open. It's closed after `unknown_command`, `too_long`, `full` and `shutting_down`, or a real minute of
 silence between commands.
 
 The tower is 160 mm from east to west, 80 mm from north to south and 600 mm tall. A tap's name gives
@@ -52,7 +52,7 @@ tap that isn't blocked, in pascals below static pressure.
 ## What's proved
 **Commands** (src/tunnel.stet, src/talk.stet)
 - A speed or an angle is refused exactly when the requested pair is over the limit, and a zero exactly
-  when the air counts as moving. A refusal changes nothing.
+  when the air counts as moving. A refusal changes nothing, and an `ok` means that the change was made.
 - `speed` and `angle` change only the move, `zero` only the zero, and `block` and `unblock` only their
   tap. No other command calls those four changes. Repeating a speed, an angle or a block changes nothing.
 - Every `shared_state.change` of the tunnel, including one that's added later, keeps
@@ -60,11 +60,14 @@ tap that isn't blocked, in pascals below static pressure.
   zero is dated then and needs still air, and a change of taps is counted.
 
 **Any run of such changes** (src/history.stet, src/motion.stet)
-- The actual speed is within the actual angle's limit at every moment, and neither ever jumps.
+- The actual speed is within the actual angle's limit at every moment. Neither changes by more than
+  0.1 in a millisecond, so a turn can't skip an angle.
+- After `speed 0` the fan is off within 15 seconds, whatever else is sent, unless it's given a new speed.
 - When a zero was taken, the fan was off and had been for three seconds.
 - The speed and angle were those that a report names, from three seconds before its recording began
   until it ended.
-- A move settles within 51 seconds. Once it has settled at a speed of 0, the air counts as still.
+- The tunnel settles within 51 seconds of the last new speed or angle. Once it has settled at a speed
+  of 0, the air counts as still.
 
 **Recordings** (src/recording.stet, src/scanner.stet, src/substitution.stet, src/loads.stet)
 - A recording starts just if there's a zero that will be at most ten minutes old at its end. It's then
@@ -96,6 +99,7 @@ tap that isn't blocked, in pascals below static pressure.
   wind and moment, and that a zero takes off a sensor's own error.
 - The exact rates and times of a move, and each reply's units and wording. src/tunnel.tests compares
   them with a plain model (src/model.tests) over generated runs of commands.
+- That frequent requests don't hold back a turn, or a fan that's speeding up.
 - That a change interrupts a recording at once, and even if it's undone.
 - The protocol: parsing, the clock, waiting, scripts that race, and shutdown. test/sweep.py runs the
   built server around the compass, and makes 100 of the longest recordings at once.
