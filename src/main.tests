@@ -329,3 +329,83 @@ test "the table keeps its pace while its target is trimmed" with scenarios {
     expect 10.9 <= number_in(ask("status"), "angle") <= 11.1
   })
 }
+
+const stopped = "refused stopped another script stopped the fan, so connect again to start it"
+
+// Opens the connections, and sends nothing on them.
+fn connect(connections: [Str]) {
+  for connection in connections { expect write_bytes(connection, "", 10ms).bytes() == "" }
+}
+
+// Sends text on the named connection, and returns the replies that come in that time.
+fn replies_within(time: Duration, connection: Str, text: Str) -> List<Text> {
+  write_bytes_until(connection, text, time, _ => false)
+    .bytes()
+    .utf8_lossy()
+    .lines()
+    .map(line => copy line)
+}
+
+test "a stop holds against the speed that a killed script left queued" with scenarios {
+  with_server(() => {
+    connect(["a", "b"])
+    for line in ["zero", "speed 10", "wait"] { expect exchange("a", "{line}\n").starts_with("ok ") }
+    expect replies_within(10ms, "a", "record 300\nspeed 20\n") == []
+    close("a")
+    wait(3s)
+    expect exchange("b", "speed 0\n") == "ok speed=0.0 angle=0.0 settles_in=8.0"
+    wait(20s)
+    expect exchange("b", "status\n").starts_with(
+      "ok speed=0.0 angle=0.0 target_speed=0.0 target_angle=0.0 settles_in=0.0 air=still "
+    )
+  })
+}
+
+test "a stop holds against a speed that's queued behind a wait" with scenarios {
+  with_server(() => {
+    connect(["a", "b"])
+    expect replies_within(2s, "a", "speed 20\nwait\nspeed 21\n")
+      == ["ok speed=20.0 angle=0.0 settles_in=13.0"]
+    expect exchange("b", "speed 0\n").starts_with("ok ")
+    expect replies_within(10s, "a", "") == ["ok speed=0.0 angle=0.0", stopped]
+  })
+}
+
+test "a stop in still air interrupts nothing, and bars the others for good" with scenarios {
+  with_server(() => {
+    connect(["a", "b"])
+    expect replies_within(5s, "a", "zero\nrecord 10\nspeed 20\n") == ["ok zero_expires_in=600.0"]
+    expect exchange("b", "speed 0\n") == "ok speed=0.0 angle=0.0 settles_in=0.0"
+    [recorded, refused] = replies_within(10s, "a", "") else panic("each line gets a reply")
+    expect recorded.starts_with("ok speed=0.0 angle=0.0 force_n=")
+    expect refused == stopped
+
+    // The bar comes before an overload, covers only speeds, and outlasts the fan's next start.
+    expect exchange("a", "speed 25\n") == stopped
+    expect exchange("a", "speed 31\n").starts_with("error bad_argument ")
+    expect exchange("a", "angle 90\n") == "ok speed=0.0 angle=90.0 settles_in=12.0"
+    expect exchange("b", "speed 10\n").starts_with("ok ")
+    expect exchange("a", "speed 10\n") == stopped
+
+    // A barred script can stop the fan too, but that doesn't lift its own bar.
+    expect exchange("a", "speed 0\n").starts_with("ok ")
+    expect exchange("a", "speed 10\n") == stopped
+    expect exchange("b", "speed 10\n") == stopped
+    expect exchange("c", "speed 10\n").starts_with("ok ")
+  })
+}
+
+test "a script's own stop doesn't bar it" with scenarios {
+  with_server(() => {
+    connect(["a", "b"])
+    lines = "zero\nspeed 20\nrecord 1\nspeed 0\nwait\nzero\nspeed 20\nrecord 1\n"
+    var replies = replies_within(1s, "a", lines)
+    for _ in 0..9 {
+      expect exchange("b", "status\n").starts_with("ok ")
+      replies += replies_within(5s, "a", "")
+    }
+
+    expect replies.size == 8
+    expect replies.all(reply => reply.starts_with("ok "))
+  })
+}
