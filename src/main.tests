@@ -5,6 +5,9 @@ import server/scenarios { checkpoint, close, send_sigterm, wait, write_bytes, wr
 import ./pattern
 import ./scanner { Scanner }
 import ./motion
+import ./model { tenths }
+import ./strength
+import ./units
 
 fn with_server(scenario: fn()) {
   scenarios.run(main, settings: ["--listen", "127.0.0.1:8090"], scenario)
@@ -407,5 +410,61 @@ test "a script's own stop doesn't bar it" with scenarios {
 
     expect replies.size == 8
     expect replies.all(reply => reply.starts_with("ok "))
+  })
+}
+
+type Who = a | b | c
+type Step = stop(Who) | speed(Who, units.Speed) | angle(Who, units.Angle) | reconnect(Who)
+type Steps = List<Step> where it.size <= 24
+
+// This lists who is barred, as README.md words the rule, where the server only keeps counts.
+test "a speed is refused as stopped just if another script has stopped the fan since it connected" (
+  steps: Steps,
+) with scenarios {
+  with_server(() => {
+    connect(["a", "b", "c"])
+    var barred = List<Who>(), target = motion.Setting { speed: 0, angle: 0 }
+    for step in steps + Who.all.map(who => Step.speed(who, 1)) {
+      (who, line, wanted) = match step {
+        :stop(who) => (who, "speed 0", motion.Setting { ..target, speed: 0 })
+        :speed(who, speed) => (who, "speed {tenths(speed)}", motion.Setting { ..target, speed })
+        :angle(who, angle) => (who, "angle {tenths(angle)}", motion.Setting { ..target, angle })
+        :reconnect(who) => {
+          close(who.name)
+          connect([who.name])
+          barred.retain(other => other != who)
+          continue
+        }
+      }
+
+      reply = exchange(who.name, "{line}\n")
+      if step is :speed(_, speed) and speed > 0 and barred.has(who) {
+        expect reply == stopped
+      } else if wanted.speed > strength.speed_limit(wanted.angle) {
+        expect reply.starts_with("refused overload ")
+      } else {
+        expect reply.starts_with("ok ")
+        target = wanted
+      }
+
+      if step is :stop(_) | :speed(_, 0) { barred += Who.all.filter(other => other != who) }
+      expect exchange(who.name, "status\n")
+        .contains(" target_speed={tenths(target.speed)} target_angle={tenths(target.angle)} ")
+    }
+  })
+}
+
+test "the fan stays off after a stop, whatever the scripts that race with it send" with scenarios {
+  with_server(() => {
+    for line in ["zero", "speed 5"] { expect ask(line).starts_with("ok ") }
+    connect(["script-0", "script-1", "script-2"])
+    ahead = each("", "wait\n", "record 1\n", "speed 0\n", "angle 90\n")
+    lines: List<Text> = ["{ahead}speed 10\n", "speed 0\n", "speed 12\nwait\nspeed 14\n"]
+    replies =
+      simulate(only: [], () => tasks.map_index(3, i => replies_within(30s, "script-{i}", lines[i])))
+    expect replies.map(each_reply => each_reply.size) == lines.map(text => text.count("\n"))
+    expect replies[1][0].starts_with("ok ")
+    expect ask("status").contains(" target_speed=0.0 ")
+    expect ask("zero").starts_with("ok ")
   })
 }
