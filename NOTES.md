@@ -9,14 +9,8 @@ SPEC.md is a brief, so these were decided here. The owner may want them otherwis
   at the requested angle. The turn is accepted, and the fan slows down for it.
 - **How long does a zero last?** Ten minutes, and a recording has to end within them.
 - **Who is in charge when several scripts connect?** All of them: there's one tunnel, and no sign-in
-  or lock. A change by one interrupts another's recording, so anyone can stop the fan, and anyone can
-  start it again.
-- **Should a script's queued commands run after it has gone, or been interrupted?** They do. Send
-  `record 300` and `speed 20` together, and kill the script. An operator's `speed 0` then gets `ok` and
-  ends the recording, and the queued `speed 20` starts the fan again at once. The server could drop the
-  queue after `interrupted`. Or it could drop it when a script closes its sending side, but that would
-  also cut off one that's still reading its replies.
-- **Should a recording end when its script goes?** It doesn't, for the same reason, and it keeps its
+  or lock. A change by one interrupts another's recording.
+- **Should a recording end when its script goes?** It doesn't, and it keeps its
   connection until it's done. Thousands of abandoned ones can fill the server for up to five minutes,
   and then nobody new can connect to stop the fan.
 - **How many taps may be filled in?** Any number, if each has a measured neighbor. They're all named,
@@ -37,6 +31,8 @@ SPEC.md is a brief, so these were decided here. The owner may want them otherwis
 4. A result is never based on a missing or stale zero.
 5. Every tap that was filled in is named, and it's filled in only from neighbors that were measured.
 6. Every tap counts toward the force and twist once, in proportion to its area.
+7. Once my `speed 0` gets `ok`, only I, or someone who connects afterwards, can start the fan again.
+8. A script that has the tunnel to itself is never refused as `stopped`.
 
 ## Other rules
 - The fan changes speed by 2 m/s each second, and the table turns 10 degrees each second, the shorter

@@ -30,7 +30,7 @@ or `error CODE reason`. A refusal changes nothing. Times are in the tunnel's sec
 | Command | What it does | Refusals |
 |-|-|-|
 | `zero` | Zeroes the sensors for the next ten minutes | `air_moving` |
-| `speed M/S` | Asks for a speed from 0 to 30, in steps of 0.1 | `overload` |
+| `speed M/S` | Asks for a speed from 0 to 30, in steps of 0.1 | `stopped`, `overload` |
 | `angle DEGREES` | Asks for wind from a bearing of 0 to 359.9, in steps of 0.1 | `overload` |
 | `wait` | Replies once the speed and angle have settled | |
 | `record [SECONDS]` | Waits for them to settle, and records for 1 to 300 s, or 5 | `not_zeroed`, `zero_expired`, `interrupted`, `isolated_tap` |
@@ -42,6 +42,12 @@ or `error CODE reason`. A refusal changes nothing. Times are in the tunnel's sec
 To zero again, send `speed 0`, `wait` and `zero`. After `error bad_argument` the connection stays
 open. It's closed after `unknown_command`, `too_long`, `full` and `shutting_down`, or a real minute of
 silence between commands.
+
+**Every `speed 0` is a stop,** even if the fan is already off or slowing. Each other connection that
+was open at that moment is then refused any speed above 0 as `stopped`, for as long as it lasts. That
+includes a line that it had already sent, and holds even after someone else starts the fan. Its other
+commands still work, including `speed 0`. A connection's own stop neither bars it nor lifts its bar, so
+a barred script has to connect again. Anyone who connects after a stop can start the fan.
 
 The tower is 160 mm from east to west, 80 mm from north to south and 600 mm tall. A tap's name gives
 its face, its row from the ground (1 to 6) and its column (A to D, clockwise from above). Forces are

@@ -5,6 +5,7 @@ import net
 import shared_state
 import tasks
 import server/listener
+import ./lab { Lab }
 import ./talk { Shared }
 import ./tower
 import ./tunnel { Tunnel }
@@ -23,7 +24,7 @@ data Options is cli.Cli {
 fn main() {
   Options { listen: address, seed, time_scale } = cli.read<Options>("wind-tunnel")
   clock = TunnelClock.start(time_scale)
-  with Shared = shared_state.new(new_tunnel(seed)) {
+  with Shared = shared_state.new(Lab(new_tunnel(seed))) {
     has_listened = listener.serve(
       address.host,
       address.port,

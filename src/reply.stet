@@ -20,6 +20,7 @@ pub fn parse_error(error: ParseError) -> Text {
 
 pub fn refusal(reason: Refusal) -> Text {
   match reason {
+    :stopped => "refused stopped another script stopped the fan, so connect again to start it"
     :overload(Setting { speed, angle }) => "refused overload {Tenths.units(speed)} m/s is over the "
       + "limit of {Tenths.units(strength.speed_limit(angle))} m/s at {Tenths.units(angle)} degrees"
     :air_moving => "refused air_moving set the speed to 0 and wait before zeroing"

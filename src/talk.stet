@@ -5,13 +5,14 @@ import shared_state { SharedState }
 import tasks
 import server/listener { Connection }
 import ./command { Command }
+import ./lab { Lab, Script }
 import ./recording { Report, Seconds }
 import ./reply
 import ./tunnel { Refusal, Tunnel }
 import ./tunnel_clock { TunnelClock }
 import ./units { Time }
 
-pub shared port Shared = SharedState<Tunnel>
+pub shared port Shared = SharedState<Lab>
 
 const tunnel_changed = tasks.Notify.new()
 const max_line_size = 256
@@ -22,6 +23,7 @@ pub const options: listener.Options = listener.Options {
 }
 
 pub fn handle_connection(edit connection: Connection, clock: TunnelClock) {
+  script = change(clock, (state, _) => state.connect())
   loop {
     connection.mark_idle()  // A shutdown doesn't wait for a connection that is between requests.
     line = connection.read_line(max_line_size)
@@ -35,12 +37,15 @@ pub fn handle_connection(edit connection: Connection, clock: TunnelClock) {
       continue
     }
 
-    answer = run(edit connection, clock, request) catch Refusal(reason) { reply.refusal(reason) }
+    answer = run(edit connection, clock, script, request) catch Refusal(reason) {
+      reply.refusal(reason)
+    }
+
     connection.send("{answer}\n")
   }
 }
 
-fn run(edit connection: Connection, clock: TunnelClock, request: Command) -> Text {
+fn run(edit connection: Connection, clock: TunnelClock, script: Script, request: Command) -> Text {
   // A command makes no change but the one that it asks for.
   claim before Tunnel.set_speed(_, _, speed) { request == :set_speed(speed) }
   claim before Tunnel.set_angle(_, _, angle) { request == :set_angle(angle) }
@@ -60,23 +65,23 @@ fn run(edit connection: Connection, clock: TunnelClock, request: Command) -> Tex
   match request {
     :describe_tap(tap) => reply.tap_description(tap)
     :show_limit(angle) => reply.limit(angle)
-    :status => shared_state.read(Shared, state => reply.status(state, clock.now()))
+    :status => shared_state.read(Shared, state => reply.status(state.tunnel, clock.now()))
     :set_speed(speed) => change(clock, (state, now) => {
-      state.set_speed(now, speed)
-      reply.accepted(state, now)
+      state.set_speed(script, now, speed)
+      reply.accepted(state.tunnel, now)
     })
     :set_angle(angle) => change(clock, (state, now) => {
-      state.set_angle(now, angle)
-      reply.accepted(state, now)
+      state.tunnel.set_angle(now, angle)
+      reply.accepted(state.tunnel, now)
     })
     :zero => change(clock, (state, now) => {
-      state.take_zero(now)
-      reply.zeroed(state, now)
+      state.tunnel.take_zero(now)
+      reply.zeroed(state.tunnel, now)
     })
     :record(seconds) => reply.recorded(record(edit connection, clock, seconds))
     :set_blocked(tap, is_blocked) => change(clock, (state, _) => {
-      state.set_blocked(tap, is_blocked)
-      reply.blocked(state)
+      state.tunnel.set_blocked(tap, is_blocked)
+      reply.blocked(state.tunnel)
     })
     :wait => reply.settled(
       wait_for(edit connection, clock, state => state.motion.settled_at()).motion.target
@@ -93,7 +98,8 @@ fn record(edit connection: Connection, clock: TunnelClock, seconds: Seconds) -> 
     last wait_for returned state and last TunnelClock.now returned time
   }
 
-  pending = shared_state.read(Shared, state => recording.schedule(state, clock.now(), seconds))
+  pending =
+    shared_state.read(Shared, state => recording.schedule(state.tunnel, clock.now(), seconds))
   at_end = wait_for(edit connection, clock, state => pending.due(state))
   now = clock.now()
 
@@ -103,26 +109,24 @@ fn record(edit connection: Connection, clock: TunnelClock, seconds: Seconds) -> 
 }
 
 // The clock is read inside the change, so that changes happen in the order of their times.
-fn change<R: Owned>(clock: TunnelClock, apply: pure fn(edit Tunnel, Time) -> R fails Refusal) -> R {
+fn change<R: Owned, E>(clock: TunnelClock, apply: pure fn(edit Lab, Time) -> R fails E) -> R {
   // The change is judged at the time that the clock gave.
   claim before must_be_allowed(_, _, time) { TunnelClock.now returned time }
 
   shared_state.change(Shared, (state, tx) => {
-    tx.wake_all(tunnel_changed)
     now = clock.now()
-    before = for_proof(state)
+    before = state
     answer = apply(edit state, now)
-    must_be_allowed(before, state, now)
+    must_be_allowed(before.tunnel, state.tunnel, now)
+    if state.tunnel != before.tunnel { tx.wake_all(tunnel_changed) }
     answer
   })
 }
 
-// Every command has to prove this, so neither of these does anything at run time.
-fn must_be_allowed(before: ProofOnly<Tunnel>, after: Tunnel, now: Time) {
+// Every command has to prove this, so it does nothing at run time.
+fn must_be_allowed(before: Tunnel, after: Tunnel, now: Time) {
   proved require before.may_become(after, now)
 }
-
-fn for_proof(state: Tunnel) -> ProofOnly<Tunnel> { proof_only(state) }
 
 // Waits until the time that `due` gives, which may move as the tunnel changes. Returns the tunnel
 // as it was then.
@@ -148,12 +152,12 @@ fn wait_for(
     _ = connection.wait_for(
       tunnel_changed,
       min(left, 500ms),
-      () => shared_state.read(Shared, due) != time,
+      () => shared_state.read(Shared, latest => due(latest.tunnel)) != time,
     )
   }
 }
 
-fn current_tunnel() -> Tunnel { shared_state.read(Shared, state => state) }
+fn current_tunnel() -> Tunnel { shared_state.read(Shared, state => state.tunnel) }
 
 // The listener calls this whenever a connection ends, unless handle_connection returned normally.
 pub fn send_goodbye(socket: net.Conn, reason: listener.EndReason) {

@@ -8,6 +8,7 @@ import ./units { Angle, Speed, Time }
 pub const zero_lifetime_ms = 10 * 60 * 1000
 
 pub type Refusal =
+  | stopped
   | overload(Setting)
   | air_moving
   | not_zeroed
