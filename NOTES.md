@@ -49,5 +49,7 @@ SPEC.md is a brief, so these were decided here. The owner may want them otherwis
   those, the zero or the blocked taps interrupts it, even while it's waiting for the tunnel to settle.
 - The scanner takes 100 samples a second. Recording in still air is allowed, and shows the drift.
 - A blocked tap gets the mean of the measured taps beside, above and below it on the same face.
+- A stop first lets in the connections that the system has queued, so that it bars them too. If new
+  ones never let up, it goes ahead after a real second, and one that's still queued isn't barred.
 - The tunnel keeps running when a script disconnects.
 - Commands are in lower case and taps in upper case. A blank line gets no reply.

@@ -20,6 +20,7 @@ const max_line_size = 256
 pub const options: listener.Options = listener.Options {
   shutdown_timeout: 4s,
   limits: tasks.Limits { cpu: :per_slice(10s), memory: 1 << 20 },
+  queues_new_callers: false,  // A stop couldn't bar a connection that was being held in line.
 }
 
 pub fn handle_connection(edit connection: Connection, clock: TunnelClock) {
@@ -66,10 +67,13 @@ fn run(edit connection: Connection, clock: TunnelClock, script: Script, request:
     :describe_tap(tap) => reply.tap_description(tap)
     :show_limit(angle) => reply.limit(angle)
     :status => shared_state.read(Shared, state => reply.status(state.tunnel, clock.now()))
-    :set_speed(speed) => change(clock, (state, now) => {
-      state.set_speed(script, now, speed)
-      reply.accepted(state.tunnel, now)
-    })
+    :set_speed(speed) => {
+      if speed == 0 { admit_new_connections() }
+      change(clock, (state, now) => {
+        state.set_speed(script, now, speed)
+        reply.accepted(state.tunnel, now)
+      })
+    }
     :set_angle(angle) => change(clock, (state, now) => {
       state.tunnel.set_angle(now, angle)
       reply.accepted(state.tunnel, now)
@@ -88,6 +92,26 @@ fn run(edit connection: Connection, clock: TunnelClock, script: Script, request:
     )
   }
 }
+
+// A connection is open before the listener hands it over, and a stop has to bar it too. So this
+// lets the other tasks run until no more arrive. The time limit keeps a flood of them from holding
+// off the stop.
+fn admit_new_connections() {
+  tasks.limit_waits(1s, () => {
+    loop {
+      before = connection_count()
+
+      // The listener needs a turn to accept one, and its task needs another. The third is a spare.
+      for _ in 0..3 {
+        if tasks.sleep(0s) is not :woke { return }
+      }
+
+      if connection_count() == before { return }
+    }
+  })
+}
+
+fn connection_count() -> Int { shared_state.read(Shared, state => state.connections) }
 
 fn record(edit connection: Connection, clock: TunnelClock, seconds: Seconds) -> Report {
   // It starts no earlier than it was asked for.
