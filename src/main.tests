@@ -468,3 +468,19 @@ test "the fan stays off after a stop, whatever the scripts that race with it sen
     expect ask("zero").starts_with("ok ")
   })
 }
+
+test "a recording that the blocked taps rule out is refused at once" with scenarios {
+  with_server(() => {
+    for tap in ["N1A", "N1B", "N2A"] { expect ask("block {tap}").starts_with("ok ") }
+    expect ask("record 300").starts_with("refused not_zeroed ")
+    for line in ["zero", "speed 20"] { expect ask(line).starts_with("ok ") }
+    expect replies_within(50ms, "script", "record 300\n")
+      == ["refused isolated_tap N1A and all its neighbors are blocked"]
+    expect 0.0 < number_in(ask("status"), "speed") < 1.0
+
+    expect ask("unblock N1B").starts_with("ok ")
+    reply = ask("record 1")
+    expect reply.starts_with("ok speed=20.0 angle=0.0 ")
+    expect reply.ends_with(" substituted=N1A,N2A,N5B,E2D")
+  })
+}
