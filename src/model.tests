@@ -117,6 +117,10 @@ pub fn Model.record(self, now: Int, length_ms: Int) -> (Text, Int) {
   end = start + length_ms
   if end > zeroed_at + 600_000 { return ("refused zero_expired", now) }
 
+  if @blocked.any(tap => tower.neighbors(tap).all(other => not @is_open(other))) {
+    return ("refused isolated_tap", now)
+  }
+
   zero = @scanner.take_zero(zeroed_at)
   traces = List.filled_by(tap_count, tap => @scanner.trace(tap, @target, zero, start, end))
   open = tower.taps_where(tap => @is_open(tap))
@@ -128,7 +132,6 @@ pub fn Model.record(self, now: Int, length_ms: Int) -> (Text, Int) {
       tower.are_neighbors(tap, other)
     })
 
-    if sources.is_empty() { return ("refused isolated_tap", end) }
     push = sources.sum(source => Int(traces[source].mean)) / sources.size * tower.area_mm2(tap)
     pushes.get_or_insert(tower.name(tap)[..1], 0) += push
     twist += push * tower.offset_mm(tap)

@@ -76,10 +76,8 @@ pub fn Recording.finish(self, state: Tunnel, now: Time) -> Report fails Refusal 
 
   claim if succeeds { result.peak == @scan().1 }
 
-  // It's refused only for a change, or for a blocked tap that has no measured neighbor.
-  claim if state == @tunnel {
-    fails == any tap in 0..tap_count { is_cut_off(state.blocked, tap) }
-  }
+  // Nobody waits for a refusal that could have been given at the start.
+  claim fails == (state != @tunnel)
 
   if state != @tunnel { fail Refusal.interrupted }
 

@@ -167,3 +167,29 @@ test "a recording at the speed limit finds 30 N at most, give or take its gusts"
   expect force < 30.1
   if limit < units.top_speed { expect force > 29.6 }
 }
+
+// Drawn taps seldom surround one, so each of `patches` is blocked along with its neighbors.
+test "the first isolated tap is named when a recording is asked for, unless the zero rules it out" (
+  patches: List<Tap>,
+  cleared: List<Tap>,
+) {
+  blocks = patches.flat_map(tap => tower.neighbors(tap) + [tap]).filter(tap => not cleared.has(tap))
+  var state = running_at(200, 0), unzeroed = Tunnel.new(1)
+  for tap in blocks {
+    state.set_blocked(tap, true)
+    unzeroed.set_blocked(tap, true)
+  }
+
+  expect schedule(unzeroed, 0, 1) fails :not_zeroed
+  expect schedule(state, 600_000, 1) fails :zero_expired
+
+  first = blocks.filter(tap => tower.neighbors(tap).all(other => blocks.has(other))).min()
+  refusal: Refusal? = {
+    _ = schedule(state, 0, 1)
+    none
+  } catch reason {
+    reason
+  }
+
+  expect refusal == first.map(tap => Refusal.isolated_tap(tap))
+}
