@@ -16,8 +16,6 @@ SPEC.md is a brief, so these were decided here. The owner may want them otherwis
 - **How many taps may be filled in?** Any number, if each has a measured neighbor. They're all named,
   but the result can be far off. At 20 m/s and 10 degrees, blocking E1A to E6A takes 15% off the twist
   and 22% off the peak suction. The server could refuse a recording with too many, or with any at a corner.
-- **When should a tap with no measured neighbor be reported?** When the recording ends, which can waste
-  five minutes and half of a zero's life. It could be refused at the start.
 - **May a finished recording be refused?** A change that comes just after its last sample, before the
   server has picked it up, interrupts it. That's rare, and never gives a wrong result. To keep such a
   recording, the tunnel would have to remember when each change was made.
@@ -33,6 +31,7 @@ SPEC.md is a brief, so these were decided here. The owner may want them otherwis
 6. Every tap counts toward the force and twist once, in proportion to its area.
 7. Once my `speed 0` gets `ok`, only I, or someone who connects afterwards, can start the fan again.
 8. A script that has the tunnel to itself is never refused as `stopped`.
+9. If the blocked taps rule out a recording when I ask for it, I'm told at once.
 
 ## Other rules
 - The fan changes speed by 2 m/s each second, and the table turns 10 degrees each second, the shorter
@@ -51,5 +50,6 @@ SPEC.md is a brief, so these were decided here. The owner may want them otherwis
 - A blocked tap gets the mean of the measured taps beside, above and below it on the same face.
 - A stop first lets in the connections that the system has queued, so that it bars them too. If new
   ones never let up, it goes ahead after a real second, and one that's still queued isn't barred.
+- Of several isolated taps, the first is named, going by face (N, E, S, W), then row, then column.
 - The tunnel keeps running when a script disconnects.
 - Commands are in lower case and taps in upper case. A blank line gets no reply.

@@ -33,11 +33,14 @@ or `error CODE reason`. A refusal changes nothing. Times are in the tunnel's sec
 | `speed M/S` | Asks for a speed from 0 to 30, in steps of 0.1 | `stopped`, `overload` |
 | `angle DEGREES` | Asks for wind from a bearing of 0 to 359.9, in steps of 0.1 | `overload` |
 | `wait` | Replies once the speed and angle have settled | |
-| `record [SECONDS]` | Waits for them to settle, and records for 1 to 300 s, or 5 | `not_zeroed`, `zero_expired`, `interrupted`, `isolated_tap` |
+| `record [SECONDS]` | Waits for them to settle, and records for 1 to 300 s, or 5 | `not_zeroed`, `zero_expired`, `isolated_tap`, `interrupted` |
 | `status` | Shows the actual and requested speed and angle, the zero and the blocked taps | |
 | `limit DEGREES` | Shows the highest speed that's allowed at an angle | |
 | `tap TAP` | Shows a tap's place, area and neighbors | |
 | `block TAP`, `unblock TAP` | Blocks or clears a tap. N5B and E2D start out blocked | |
+
+A recording is refused at once if the zero won't do, or else if a tap and all its neighbors are blocked.
+Only `interrupted` comes later.
 
 To zero again, send `speed 0`, `wait` and `zero`. After `error bad_argument` the connection stays
 open. It's closed after `unknown_command`, `too_long`, `full` and `shutting_down`, or a real minute of
@@ -76,8 +79,8 @@ tap that isn't blocked, in pascals below static pressure.
   of 0, the air counts as still.
 
 **Recordings** (src/recording.stet, src/scanner.stet, src/substitution.stet, src/loads.stet)
-- A recording starts just if there's a zero that will be at most ten minutes old at its end. It's then
-  accepted just if the tunnel is as it was, and each blocked tap has a neighbor that isn't.
+- A recording starts just if there's a zero that will be at most ten minutes old at its end, and each
+  blocked tap has a neighbor that isn't. It's then accepted just if the tunnel is as it was.
 - Each open tap is read 100 times for each second that was asked for. Its pressure is the mean of all
   those readings, less its zero, and the report's peak is the deepest reading at any open tap.
 - A report lists exactly the blocked taps. Each gets the mean of its measured neighbors, which is

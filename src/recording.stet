@@ -19,6 +19,7 @@ pub type Recording {
 }
   claim @tunnel.motion.settled_at() <= @starts_at < @ends_at
   claim @tunnel.zero == @zero and @ends_at <= @zero.taken_at + tunnel.zero_lifetime_ms
+  claim every tap in 0..tap_count { not is_cut_off(@tunnel.blocked, tap) }
 
 // The lowest pressure in any one sample.
 pub data Peak { tap: Tap, pressure: Pressure }
@@ -27,7 +28,9 @@ pub data Report { setting: Setting, loads: Loads, peak: Peak, substituted: List<
 
 pub fn schedule(state: Tunnel, now: Time, seconds: Seconds) -> Recording fails Refusal {
   spec start = max(now, state.motion.settled_at())
-  claim succeeds == (state.zero is some(zero) and start + seconds * 1000 <= zero.taken_at + 600_000)
+  spec zero_lasts = state.zero is some(zero) and start + seconds * 1000 <= zero.taken_at + 600_000
+  claim succeeds
+    == (zero_lasts and every tap in 0..tap_count { not is_cut_off(state.blocked, tap) })
   claim if succeeds {
     result.starts_at == start and result.ends_at == start + seconds * 1000
   }
@@ -38,7 +41,20 @@ pub fn schedule(state: Tunnel, now: Time, seconds: Seconds) -> Recording fails R
   starts_at = max(now, state.motion.settled_at())
   ends_at = starts_at + seconds * 1000
   if ends_at > zero.taken_at + tunnel.zero_lifetime_ms { fail Refusal.zero_expired }
+  if first_isolated_tap(state.blocked) is some(tap) { fail Refusal.isolated_tap(tap) }
   Recording { tunnel: state, zero, starts_at, ends_at }
+}
+
+// A blocked tap that couldn't be filled in, since its neighbors are all blocked too.
+fn first_isolated_tap(blocked: [Bool; tap_count]) -> Tap? {
+  claim if result is some(tap) { is_cut_off(blocked, tap) }
+  claim every tap in 0..(result else tap_count) { not is_cut_off(blocked, tap) }
+
+  for tap in 0..tap_count {
+    if blocked[tap] and tower.neighbors(tap).all(other => blocked[other]) { return tap }
+  }
+
+  none
 }
 
 // When `finish` can be called, which is at once if the tunnel has been changed.
@@ -82,6 +98,8 @@ pub fn Recording.finish(self, state: Tunnel, now: Time) -> Report fails Refusal 
   if state != @tunnel { fail Refusal.interrupted }
 
   (measured, peak) = @scan()
+
+  // The last claim proves that this can't fail, which a panic here would hide.
   filled = substitution.fill_in(measured) catch isolated { fail Refusal.isolated_tap(isolated.tap) }
   Report {
     setting: state.motion.target,

@@ -64,7 +64,11 @@ pub fn are_neighbors(a: Tap, b: Tap) -> Bool {
   face(a) == face(b) and (row(a) - row(b)).abs() + (column(a) - column(b)).abs() == 1
 }
 
-pub fn neighbors(tap: Tap) -> List<Tap> { taps_where(other => are_neighbors(tap, other)) }
+pub fn neighbors(tap: Tap) -> List<Tap> {
+  claim every other in 0..tap_count { result.has(other) == are_neighbors(tap, other) }
+
+  taps_where(other => are_neighbors(tap, other))
+}
 
 pub fn taps_where(is_wanted: fn(Tap) -> Bool) -> List<Tap> {
   var taps = List<Tap>()
