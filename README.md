@@ -59,16 +59,22 @@ in newton meters, with clockwise from above positive. Peak suction is the deepes
 tap that isn't blocked, in pascals below static pressure.
 
 ## What's proved
-**Commands** (src/tunnel.stet, src/talk.stet)
-- A speed or an angle is refused exactly when the requested pair is over the limit, and a zero exactly
-  when the air counts as moving. A refusal changes nothing, and an `ok` means that the change was made.
-- `speed` and `angle` change only the move, `zero` only the zero, and `block` and `unblock` only their
-  tap. No other command calls those four changes. Repeating a speed, an angle or a block changes nothing.
-- Every `shared_state.change` of the tunnel, including one that's added later, keeps
-  `Tunnel.may_become`: a new move starts at the clock's time from where the last one had got to, a new
-  zero is dated then and needs still air, and a change of taps is counted.
+**Commands** (src/tunnel.stet, src/lab.stet, src/talk.stet)
+- A speed above 0 is refused as `stopped` exactly when its sender is barred. Otherwise a speed or an
+  angle is refused exactly when the requested pair is over the limit, and a zero exactly when the air
+  counts as moving. A refusal changes nothing, and an `ok` means that the change was made.
+- `speed 0` is never refused. It bars every other script that has connected, and leaves its sender's
+  own bar as it was. A script connects once, before any of its lines is read, and starts with no bar.
+- Apart from those bars, `speed` and `angle` change only the move, `zero` only the zero, and `block` and
+  `unblock` only their tap. No other command calls those four changes. Repeating a speed, an angle or
+  a block changes nothing in the tunnel.
+- Every `shared_state.change`, including one that's added later, keeps `Lab.may_become`: a new move
+  starts at the clock's time from where the last one had got to, a new zero is dated then and needs
+  still air, a change of taps is counted, no bar is lifted, and no barred script sets a speed above 0.
 
 **Any run of such changes** (src/history.stet, src/motion.stet)
+- After a stop, the fan is only given a speed by the script that stopped it, or one that has connected since.
+- A script isn't barred if no other script has sent a change since it connected.
 - The actual speed is within the actual angle's limit at every moment. Neither changes by more than
   0.1 in a millisecond, so a turn can't skip an angle.
 - After `speed 0` the fan is off within 15 seconds, whatever else is sent, unless it's given a new speed.
@@ -93,8 +99,9 @@ tap that isn't blocked, in pascals below static pressure.
 - They take as given the table of speed limits, the taps' areas, offsets and neighbors, and what a
   sensor reads. They begin at a parsed command, and end at the report that's handed over for wording.
 - The proofs about a run suppose that it starts from a fresh tunnel, is changed only by `may_become`,
-  and has a clock that never goes back. The first two are proved of `new_tunnel` and `talk.change`, but
-  that the server is such a run is an argument on paper.
+  and has a clock that never goes back. The first two are proved of `new_tunnel`, `Lab.new` and
+  `talk.change`, but that the server is such a run is an argument on paper.
+- To the proofs, a script has connected once the listener has handed it over.
 
 ## What's checked at run time
 - A move doesn't start before the one that it replaces, and a recording isn't accepted before its end.
@@ -110,5 +117,9 @@ tap that isn't blocked, in pascals below static pressure.
   them with a plain model (src/model.tests) over generated runs of commands.
 - That frequent requests don't hold back a turn, or a fan that's speeding up.
 - That a change interrupts a recording at once, and even if it's undone.
+- That a stop also bars a connection that's still in the system's queue. That relies on how tasks take
+  turns, and test/stops.py tries it on the built server.
+- That a stop in still air interrupts nothing, that the refusal for an isolated tap is sent without a
+  wait, which tap it names, and the order of a recording's refusals.
 - The protocol: parsing, the clock, waiting, scripts that race, and shutdown. test/sweep.py runs the
   built server around the compass, and makes 100 of the longest recordings at once.

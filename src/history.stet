@@ -1,20 +1,20 @@
 // The rules over a whole run of the server, whichever commands it gets and whenever they come.
 // A Motion only knows its own move, so these go by where the fan and the table really were.
 // Nothing here runs.
+import ./lab { Lab, Script }
 import ./motion { Setting, is_safe }
 import ./recording { Recording }
-import ./tunnel { Tunnel }
 import ./units { Time, turn_between }
 
-// The tunnel as a change left it.
-pub data Entry { since: Time, tunnel: Tunnel }
+// The lab as a change left it, and whose command that was.
+pub data Entry { since: Time, sender: Script?, lab: Lab }
 
-// `main` starts with a fresh tunnel, and `talk.change` proves `may_become` of each change.
+// `main` starts with a fresh lab, and `talk.change` proves `may_become` of each change.
 // That the clock never goes back is assumed.
 pub spec fn is_run(run: [Entry]) -> Bool {
-  run.size > 0 and run[0].since == 0 and run[0].tunnel.is_fresh() and every at in 1..run.size {
+  run.size > 0 and run[0].since == 0 and run[0].lab.is_fresh() and every at in 1..run.size {
     run[at - 1].since <= run[at].since
-      and run[at - 1].tunnel.may_become(run[at].tunnel, run[at].since)
+      and run[at - 1].lab.may_become(run[at].lab, run[at].sender, run[at].since)
   }
 }
 
@@ -23,7 +23,7 @@ pub spec fn actual(run: [Entry], time: Time) -> Setting {
   require run.size > 0
 
   last = run[run.size - 1]
-  if run.size == 1 or time >= last.since { return last.tunnel.motion.at(time) }
+  if run.size == 1 or time >= last.since { return last.lab.tunnel.motion.at(time) }
   actual(run[..run.size - 1], time)
 }
 
@@ -35,7 +35,7 @@ pub proof fn is_never_overloaded(run: [Entry], time: Time) {
   claim (actual(run, time + 1).speed - actual(run, time).speed).abs() <= 1
   claim turn_between(actual(run, time).angle, actual(run, time + 1).angle).abs() <= 1
 
-  motion.moves_by_single_steps(run[run.size - 1].tunnel.motion, time)
+  motion.moves_by_single_steps(run[run.size - 1].lab.tunnel.motion, time)
   if run.size > 1 { is_never_overloaded(run[..run.size - 1], time) }
 }
 
@@ -43,7 +43,7 @@ pub proof fn is_never_overloaded(run: [Entry], time: Time) {
 // prevent that, however many other changes come.
 pub proof fn stops_on_time(run: [Entry], stop: Int, time: Time) {
   require is_run(run), 0 <= stop < run.size, time >= run[stop].since + 15_000
-  require every at in stop..run.size { run[at].tunnel.motion.target.speed == 0 }
+  require every at in stop..run.size { run[at].lab.tunnel.motion.target.speed == 0 }
 
   claim actual(run, time).speed == 0
 
@@ -51,13 +51,39 @@ pub proof fn stops_on_time(run: [Entry], stop: Int, time: Time) {
   if run.size > stop + 1 { stops_on_time(run[..run.size - 1], stop, time) }
 }
 
+// After a stop, the fan is only given a speed by the script that stopped it, or by one that has
+// connected since.
+pub proof fn a_stop_holds(run: [Entry], stop: Int, stopper: Script, at: Int) {
+  require is_run(run), 0 <= stop < at < run.size, run[stop].lab.is_stopped_by(stopper)
+
+  spec speed = run[at].lab.tunnel.motion.target.speed
+  claim if speed > 0 and speed != run[at - 1].lab.tunnel.motion.target.speed {
+    run[at].sender is some(sender)
+      and (sender == stopper or not run[stop].lab.has_connected(sender))
+  }
+
+  if run[at].sender is some(sender) { stays_barred(run, sender, stop, at - 1) }
+}
+
+// A script isn't barred if nobody else has changed anything since it connected.
+pub proof fn is_never_barred_alone(run: [Entry], script: Script) {
+  require is_run(run)
+  require every at in 1..run.size {
+    if run[at - 1].lab.has_connected(script) and run[at].sender is some(sender) { sender == script }
+  }
+
+  claim not run[run.size - 1].lab.is_barred(script)
+
+  if run.size > 1 { is_never_barred_alone(run[..run.size - 1], script) }
+}
+
 // When the zero was taken, the fan was off and had been for three seconds.
 pub proof fn is_zeroed_in_still_air(run: [Entry], time: Time) {
   require is_run(run)
 
   spec last = run[run.size - 1]
-  claim if last.tunnel.zero is some(zero) { zero.taken_at <= last.since }
-  claim if last.tunnel.zero is some(zero) and zero.taken_at - 3000 <= time <= zero.taken_at {
+  claim if last.lab.tunnel.zero is some(zero) { zero.taken_at <= last.since }
+  claim if last.lab.tunnel.zero is some(zero) and zero.taken_at - 3000 <= time <= zero.taken_at {
     actual(run, time).speed == 0
   }
 
@@ -72,7 +98,7 @@ pub proof fn is_zeroed_in_still_air(run: [Entry], time: Time) {
 pub proof fn is_recorded_when_settled(run: [Entry], pending: Recording, now: Time, time: Time) {
   require is_run(run), pending.starts_at - 3000 <= time <= pending.ends_at
 
-  spec state = run[run.size - 1].tunnel
+  spec state = run[run.size - 1].lab.tunnel
 
   require now >= pending.due(state)
 
@@ -81,10 +107,18 @@ pub proof fn is_recorded_when_settled(run: [Entry], pending: Recording, now: Tim
   follows_the_last_move(run, time)
 }
 
+proof fn stays_barred(run: [Entry], script: Script, from: Int, to: Int) {
+  require is_run(run), 0 <= from <= to < run.size
+
+  claim if run[from].lab.is_barred(script) { run[to].lab.is_barred(script) }
+
+  if from < to { stays_barred(run, script, from, to - 1) }
+}
+
 proof fn still_air_had_no_fan(run: [Entry], now: Time, time: Time) {
   require is_run(run), now >= run[run.size - 1].since
 
-  claim if run[run.size - 1].tunnel.motion.is_air_still(now) and now - 3000 <= time <= now {
+  claim if run[run.size - 1].lab.tunnel.motion.is_air_still(now) and now - 3000 <= time <= now {
     actual(run, time).speed == 0
   }
 
@@ -94,7 +128,7 @@ proof fn still_air_had_no_fan(run: [Entry], now: Time, time: Time) {
 proof fn follows_the_last_move(run: [Entry], time: Time) {
   require is_run(run)
 
-  spec move = run[run.size - 1].tunnel.motion
+  spec move = run[run.size - 1].lab.tunnel.motion
   claim move.started_at <= run[run.size - 1].since
   claim if time >= move.started_at { actual(run, time) == move.at(time) }
 

@@ -11,7 +11,7 @@ import ./tower
 import ./tunnel { Tunnel }
 import ./tunnel_clock { TimeScale, TunnelClock }
 
-// Every command changes the tunnel through the one function that holds it to `Tunnel.may_become`.
+// Every command changes the tunnel through the one function that holds it to `Lab.may_become`.
 claim never uses shared_state.change except [talk.change]
 
 data Options is cli.Cli {

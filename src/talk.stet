@@ -24,7 +24,11 @@ pub const options: listener.Options = listener.Options {
 }
 
 pub fn handle_connection(edit connection: Connection, clock: TunnelClock) {
-  script = change(clock, (state, _) => state.connect())
+  // It gets its one number before anything is read, so no command can shake off a bar.
+  claim before enroll(_) { not enroll returned _ and not Connection.read_line called }
+  claim before run(_, _, sender, _) { enroll returned sender }
+
+  script = enroll(clock)
   loop {
     connection.mark_idle()  // A shutdown doesn't wait for a connection that is between requests.
     line = connection.read_line(max_line_size)
@@ -46,12 +50,22 @@ pub fn handle_connection(edit connection: Connection, clock: TunnelClock) {
   }
 }
 
+fn enroll(clock: TunnelClock) -> Script { change(clock, none, (state, _, _) => state.connect()) }
+
 fn run(edit connection: Connection, clock: TunnelClock, script: Script, request: Command) -> Text {
   // A command makes no change but the one that it asks for.
   claim before Tunnel.set_speed(_, _, speed) { request == :set_speed(speed) }
   claim before Tunnel.set_angle(_, _, angle) { request == :set_angle(angle) }
   claim before Tunnel.take_zero(_, _) { request is :zero }
   claim before Tunnel.set_blocked(_, tap, is_blocked) { request == :set_blocked(tap, is_blocked) }
+
+  // It's made in this script's name, and a speed goes by the rule about stops.
+  claim before must_be_allowed(_, _, sender, _) { sender == script }
+  claim before Lab.set_speed(_, sender, _, speed) {
+    sender == script and request == :set_speed(speed)
+  }
+
+  claim if succeeds and request is :set_speed(_) { Lab.set_speed returned _ }
 
   // It's only answered with `ok` if the tunnel accepted that change.
   claim if succeeds and request is :set_speed(_) { Tunnel.set_speed returned _ }
@@ -69,21 +83,21 @@ fn run(edit connection: Connection, clock: TunnelClock, script: Script, request:
     :status => shared_state.read(Shared, state => reply.status(state.tunnel, clock.now()))
     :set_speed(speed) => {
       if speed == 0 { admit_new_connections() }
-      change(clock, (state, now) => {
-        state.set_speed(script, now, speed)
+      change(clock, script, (state, sender, now) => {
+        state.set_speed(sender else panic("a command has a sender"), now, speed)
         reply.accepted(state.tunnel, now)
       })
     }
-    :set_angle(angle) => change(clock, (state, now) => {
+    :set_angle(angle) => change(clock, script, (state, _, now) => {
       state.tunnel.set_angle(now, angle)
       reply.accepted(state.tunnel, now)
     })
-    :zero => change(clock, (state, now) => {
+    :zero => change(clock, script, (state, _, now) => {
       state.tunnel.take_zero(now)
       reply.zeroed(state.tunnel, now)
     })
     :record(seconds) => reply.recorded(record(edit connection, clock, seconds))
-    :set_blocked(tap, is_blocked) => change(clock, (state, _) => {
+    :set_blocked(tap, is_blocked) => change(clock, script, (state, _, _) => {
       state.tunnel.set_blocked(tap, is_blocked)
       reply.blocked(state.tunnel)
     })
@@ -133,23 +147,28 @@ fn record(edit connection: Connection, clock: TunnelClock, seconds: Seconds) -> 
 }
 
 // The clock is read inside the change, so that changes happen in the order of their times.
-fn change<R: Owned, E>(clock: TunnelClock, apply: pure fn(edit Lab, Time) -> R fails E) -> R {
+// `apply` is handed the sender, since the proof can't tie a value that it captures to this one.
+fn change<R: Owned, E>(
+  clock: TunnelClock,
+  sender: Script?,
+  apply: pure fn(edit Lab, Script?, Time) -> R fails E,
+) -> R {
   // The change is judged at the time that the clock gave.
-  claim before must_be_allowed(_, _, time) { TunnelClock.now returned time }
+  claim before must_be_allowed(_, _, _, time) { TunnelClock.now returned time }
 
   shared_state.change(Shared, (state, tx) => {
     now = clock.now()
     before = state
-    answer = apply(edit state, now)
-    must_be_allowed(before.tunnel, state.tunnel, now)
+    answer = apply(edit state, sender, now)
+    must_be_allowed(before, state, sender, now)
     if state.tunnel != before.tunnel { tx.wake_all(tunnel_changed) }
     answer
   })
 }
 
 // Every command has to prove this, so it does nothing at run time.
-fn must_be_allowed(before: Tunnel, after: Tunnel, now: Time) {
-  proved require before.may_become(after, now)
+fn must_be_allowed(before: Lab, after: Lab, sender: Script?, now: Time) {
+  proved require before.may_become(after, sender, now)
 }
 
 // Waits until the time that `due` gives, which may move as the tunnel changes. Returns the tunnel
