@@ -1,26 +1,7 @@
 # Notes
 
 ## Open questions
-SPEC.md is a brief, so these were decided here. The owner may want them otherwise.
-
-- **What overloads the model?** A mean sideways force of over 30 N. Gusts and twist aren't rated,
-  so a one-second recording at the limit can report 30.1 N.
-- **What if a turn passes through an angle that can't take the speed?** SPEC.md only refuses a speed
-  at the requested angle. The turn is accepted, and the fan slows down for it.
-- **How long does a zero last?** Ten minutes, and a recording has to end within them.
-- **Who is in charge when several scripts connect?** All of them: there's one tunnel, and no sign-in
-  or lock. A change by one interrupts another's recording.
-- **Should a recording end when its script goes?** It doesn't, and it keeps its
-  connection until it's done. Thousands of abandoned ones can fill the server for up to five minutes,
-  and then nobody new can connect to stop the fan.
-- **How many taps may be filled in?** Any number, if each has a measured neighbor. They're all named,
-  but the result can be far off. At 20 m/s and 10 degrees, blocking E1A to E6A takes 15% off the twist
-  and 22% off the peak suction. The server could refuse a recording with too many, or with any at a corner.
-- **May a finished recording be refused?** A change that comes just after its last sample, before the
-  server has picked it up, interrupts it. That's rare, and never gives a wrong result. To keep such a
-  recording, the tunnel would have to remember when each change was made.
-- **How does a tap get blocked?** Two are blocked at the start, and scripts can block and unblock
-  any. The scanner knows which they are, and doesn't have to detect them.
+None.
 
 ## Rules that must always hold
 1. The model is never overloaded: not at the angle I asked for, and not on the way there.
@@ -34,6 +15,9 @@ SPEC.md is a brief, so these were decided here. The owner may want them otherwis
 9. If the blocked taps rule out a recording when I ask for it, I'm told at once.
 
 ## Other rules
+- Overload is a mean sideways force of over 30 N. Gusts and twist aren't rated, so a one-second
+  recording at the limit can report 30.1 N.
+- A turn through an angle that can't take the speed is accepted, and the fan slows down for it.
 - The fan changes speed by 2 m/s each second, and the table turns 10 degrees each second, the shorter
   way. A half turn goes clockwise. The table doesn't turn while the fan is changing speed.
   A new request carries on from just where they are, however soon it follows the last.
@@ -46,10 +30,15 @@ SPEC.md is a brief, so these were decided here. The owner may want them otherwis
   Turning the table doesn't move it, and zeroing takes no time.
 - A recording is of the speed and angle that had been requested when it was asked for. Any change to
   those, the zero or the blocked taps interrupts it, even while it's waiting for the tunnel to settle.
+- A change that comes between a recording's last sample and its reply may interrupt it.
+- The scanner is told which taps are blocked, and doesn't have to detect them.
 - The scanner takes 100 samples a second. Recording in still air is allowed, and shows the drift.
 - A blocked tap gets the mean of the measured taps beside, above and below it on the same face.
+- All scripts share one tunnel, with no sign-in or lock. Each connection counts as a script, so a
+  `speed 0` that's left queued on a closed one bars the same program's new connection.
 - A stop first lets in the connections that the system has queued, so that it bars them too. If new
   ones never let up, it goes ahead after a real second, and one that's still queued isn't barred.
 - Of several isolated taps, the first is named, going by face (N, E, S, W), then row, then column.
-- The tunnel keeps running when a script disconnects.
+- The tunnel keeps running when a script disconnects. Its recording and its queued commands go on,
+  subject to the rule about stops, and it takes up a connection until they're done.
 - Commands are in lower case and taps in upper case. A blank line gets no reply.

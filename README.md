@@ -58,6 +58,11 @@ means in newtons, along the model's own east and north, and `force_n` is their s
 in newton meters, with clockwise from above positive. Peak suction is the deepest single sample at a
 tap that isn't blocked, in pascals below static pressure.
 
+Any number of taps may be filled in, and each is named in `substituted`. **Several blocked taps along an
+edge can put the twist and the peak suction well off,** since the pressure changes fastest there. At
+20 m/s and 10 degrees, blocking the six from E1A up to E6A takes about 15% off the twist, and over 20%
+off the peak suction.
+
 ## What's proved
 **Commands** (src/tunnel.stet, src/lab.stet, src/talk.stet)
 - A speed above 0 is refused as `stopped` exactly when its sender is barred. Otherwise a speed or an
