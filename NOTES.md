@@ -13,6 +13,11 @@ None.
 7. Once my `speed 0` gets `ok`, only I, or someone who connects afterwards, can start the fan again.
 8. A script that has the tunnel to itself is never refused as `stopped`.
 9. If the blocked taps rule out a recording when I ask for it, I'm told at once.
+10. A sweep that's accepted and left alone records each of its directions once, and its summary gives
+    the worst of just those recordings.
+11. Once another script has stopped the fan or changed the tunnel, the sweep never changes the tunnel
+    again.
+12. Every rule about overload, zeros, settling, taps and stops holds during a sweep too.
 
 ## Other rules
 - Overload is a mean sideways force of over 30 N. Gusts and twist aren't rated, so a one-second
@@ -41,4 +46,11 @@ None.
 - Of several isolated taps, the first is named, going by face (N, E, S, W), then row, then column.
 - The tunnel keeps running when a script disconnects. Its recording and its queued commands go on,
   subject to the rule about stops, and it takes up a connection until they're done.
+- A sweep zeroes as soon as the air is still, and only then turns to its next direction. It judges
+  whether the zero will last by when that recording would end, counting the turn and the settling.
+- A sweep's moves and zeros interrupt another script's recording, as any change does.
+- A direction is finished once its result has been worked out, which is just after its last sample.
+  The first stop or change decides how a sweep ended, and it gains no result after that.
+- A sweep's STEP is written as an angle, so it's at most 359.9. A NUMBER is written as `record`'s
+  seconds are, so `1.0` isn't one, but it may be of any size.
 - Commands are in lower case and taps in upper case. A blank line gets no reply.
