@@ -1,15 +1,12 @@
 // The wording of replies. Each is one line: `ok` and some fields, or else a code and a reason.
 import ./command { ParseError }
+import ./figures
 import ./motion { Setting }
 import ./recording { Report }
 import ./strength
 import ./tower { Tap }
 import ./tunnel { Refusal, Tunnel }
 import ./units { Angle, Tenths, Time }
-
-type Newtons = Decimal(3)
-type NewtonMeters = Decimal(4)
-type Pascals = Decimal(1)
 
 pub fn parse_error(error: ParseError) -> Text {
   match error {
@@ -58,23 +55,18 @@ pub fn blocked(state: Tunnel) -> Text { "ok {blocked_field(state)}" }
 pub fn settled(setting: Setting) -> Text { "ok {setting_fields(setting)}" }
 
 pub fn recorded(report: Report) -> Text {
-  total = report.loads
   fields: List<Text> = [
     setting_fields(report.setting),
-    "force_n={total.force_newtons().to_fixed(3)}",
-    "force_east_n={rounded<Newtons>(total.east_nn, 1_000_000_000)}",
-    "force_north_n={rounded<Newtons>(total.north_nn, 1_000_000_000)}",
-    "twist_nm={rounded<NewtonMeters>(total.twist_nn_mm, 1_000_000_000_000)}",
-    "peak_suction_pa={rounded<Pascals>(-report.peak.pressure, 1000)}",
+    "force_n={figures.force(report)}",
+    "force_east_n={figures.newtons(report.loads.east_nn)}",
+    "force_north_n={figures.newtons(report.loads.north_nn)}",
+    "twist_nm={figures.twist(report)}",
+    "peak_suction_pa={figures.peak_suction(report)}",
     "peak_tap={tower.name(report.peak.tap)}",
     "substituted={tap_names(report.substituted)}",
   ]
 
   "ok {fields.join(" ")}"
-}
-
-fn rounded<D: Decimal>(amount: Int, per_unit: Int) -> D {
-  D.from_ratio(amount, per_unit, :half_even) else panic("rounding only drops digits")
 }
 
 pub fn tap_description(tap: Tap) -> Text {
