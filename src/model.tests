@@ -148,6 +148,41 @@ pub fn Model.record(self, now: Int, length_ms: Int) -> (Text, Int) {
   (reply, end)
 }
 
+// What a sweep recorded, how often it zeroed, and when it ended.
+pub data Swept { results: List<Text> = [], zeros: Int = 0, ends_at: Int }
+
+// Sweeps by the commands that a script would send, and acts `lag` ms after each wait has ended.
+pub fn Model.sweep(
+  edit self,
+  now: Int,
+  speed: Int,
+  angles: [Int],
+  length_ms: Int,
+  lag: Int,
+) -> Swept {
+  var swept = Swept { ends_at: now }
+  for angle in angles {
+    var trial = copy self
+    _ = trial.request(swept.ends_at, speed, angle)
+    end = max(swept.ends_at, trial.settled_at()) + length_ms
+    if swept.zeros == 0 or @zeroed_at.map(time => end > time + 600_000) == true {
+      _ = @set_speed(swept.ends_at, 0)
+      while not @is_still(swept.ends_at) { swept.ends_at += 1 }
+      swept.ends_at += lag
+      _ = @zero(swept.ends_at)
+      swept.zeros += 1
+    }
+
+    _ = @request(swept.ends_at, speed, angle)
+    (reply, replied_at) = @record(swept.ends_at, length_ms)
+    swept.results.push(reply)
+    swept.ends_at = replied_at + lag
+  }
+
+  _ = @set_speed(swept.ends_at, 0)
+  swept
+}
+
 fn Model.is_open(self, tap: Tap) -> Bool { not @blocked.has(tap) }
 
 fn Model.blocked_names(self) -> Text {

@@ -49,7 +49,7 @@ pub type Motion {
   from: Position,
   turning_speed: FineSpeed,
   pub readonly target: Setting,
-  still_at: Time,  // when the air will have died down, if the target speed is zero
+  pub readonly still_at: Time,  // when the air will have died down, if the target speed is zero
 }
   claim @from.speed <= fine_limit(@from.angle) and is_safe(@target)
   claim @turning_speed <= @from.speed and @turning_speed <= @target.position().speed

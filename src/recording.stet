@@ -12,7 +12,7 @@ pub type Seconds = Int where 1 <= it <= 300
 
 // A recording that has been asked for, with the tunnel as it was then.
 pub type Recording {
-  tunnel: Tunnel,
+  pub readonly tunnel: Tunnel,
   zero: Zero,
   pub readonly starts_at: Time,
   pub readonly ends_at: Time,
@@ -46,7 +46,7 @@ pub fn schedule(state: Tunnel, now: Time, seconds: Seconds) -> Recording fails R
 }
 
 // A blocked tap that couldn't be filled in, since its neighbors are all blocked too.
-fn first_isolated_tap(blocked: [Bool; tap_count]) -> Tap? {
+pub fn first_isolated_tap(blocked: [Bool; tap_count]) -> Tap? {
   claim if result is some(tap) { is_cut_off(blocked, tap) }
   claim every tap in 0..(result else tap_count) { not is_cut_off(blocked, tap) }
 

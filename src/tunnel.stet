@@ -77,7 +77,8 @@ spec fn Tunnel.has_only_moved(self, before: Tunnel, now: Time) -> Bool {
   self == Tunnel { ..before, motion: @motion } and @motion.takes_over(before.motion, now)
 }
 
-fn Tunnel.request(edit self, now: Time, target: Setting) fails Refusal {
+// Asks for a speed and an angle together, so that only that pair has to be safe.
+pub fn Tunnel.request(edit self, now: Time, target: Setting) fails Refusal {
   @motion = @motion.redirected(now, target) catch _ { fail Refusal.overload(target) }
 }
 
