@@ -1,8 +1,13 @@
-// The tunnel, and which scripts may start its fan. The bars are kept outside the Tunnel, since any
-// change to that interrupts a recording.
+// The tunnel, which scripts may start its fan, and the sweeps. Those are kept outside the Tunnel,
+// since any change to that interrupts a recording.
+import ./plan { Plan }
+import ./recording { Report }
 import ./strength
+import ./sweep { Sweep }
 import ./tunnel { Refusal, Tunnel }
 import ./units { Speed, Time }
+
+const kept_sweeps = 20
 
 // One connection. They're numbered in the order that they were opened.
 pub type Script { pub readonly number: Size }
@@ -14,6 +19,11 @@ pub type Lab {
   // A stop bars every script so far but its sender, so at most one of those isn't barred.
   barred_below: Size = 0,
   spared: Script? = none,
+
+  // Only the latest sweep can be running. They're shared, since every change copies the lab.
+  pub readonly latest_sweep: Frozen<Sweep>? = none,
+  pub readonly sweeper: Script? = none,  // who asked for the latest
+  earlier_sweeps: List<Frozen<Sweep>> = [],
 }
   claim @barred_below <= @connections
 
@@ -82,4 +92,58 @@ pub fn Lab.set_speed(edit self, script: Script, now: Time, speed: Speed) fails R
     @spared = if @is_barred(script) { none } else { script }
     @barred_below = @connections
   }
+}
+
+pub fn Lab.sweep_count(self) -> Int { @latest_sweep?.number else 0 }
+
+// The number of the sweep that's running.
+pub fn Lab.running_sweep(self) -> Int? {
+  if @latest_sweep is some(latest) and latest.state is :running { latest.number } else { none }
+}
+
+pub fn Lab.find_sweep(self, number: Int) -> Frozen<Sweep>? {
+  if number == @sweep_count() { return @latest_sweep }
+  try @earlier_sweeps.first_where(earlier => earlier.number == number)
+}
+
+// Returns the new sweep's number.
+pub fn Lab.start_sweep(edit self, script: Script, now: Time, plan: Plan) -> Int fails Refusal {
+  if @is_barred(script) { fail Refusal.stopped }
+  if @running_sweep() is not none { fail Refusal.busy }
+  started = Sweep.start(@sweep_count() + 1, plan, @tunnel, now)
+
+  if @latest_sweep is some(latest) { @earlier_sweeps.push(latest) }
+  if @earlier_sweeps.size == kept_sweeps { _ = @earlier_sweeps.remove(0) }
+  @tunnel = started.tunnel
+  @latest_sweep = Frozen.of(started)
+  @sweeper = script
+  @sweep_count()
+}
+
+// Takes the next step of a script's sweep, unless that has ended since the script last looked.
+pub fn Lab.advance_sweep(edit self, script: Script, now: Time, report: Report?) fails Refusal {
+  latest = @latest_sweep else return
+  if @sweeper != script or latest.state is not :running or @disturbance() is not none { return }
+
+  var next = latest.value
+  next.advance(now, report)
+  @tunnel = next.tunnel
+  @latest_sweep = Frozen.of(next)
+}
+
+// `talk.change` calls this in every change, so the first command to disturb a sweep ends it.
+pub fn Lab.end_disturbed_sweep(edit self) {
+  reason = @disturbance() else return
+  var ended = (@latest_sweep else panic("only a sweep can be disturbed")).value
+  ended.end_early(reason)
+  @latest_sweep = Frozen.of(ended)
+}
+
+// Why the running sweep can't go on. A stop may leave the tunnel as it was, but always bars its
+// script.
+fn Lab.disturbance(self) -> sweep.State? {
+  latest = try @latest_sweep
+  if latest.state is not :running { return none }
+  if @is_barred(try @sweeper) { return :stopped }
+  if @tunnel != latest.tunnel { :interrupted } else { none }
 }

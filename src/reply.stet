@@ -25,6 +25,7 @@ pub fn refusal(reason: Refusal) -> Text {
     :zero_expired => "refused zero_expired the zero would be too old by the end of the recording"
     :interrupted => "refused interrupted the tunnel was changed before the recording was done"
     :isolated_tap(tap) => "refused isolated_tap {tower.name(tap)} and all its neighbors are blocked"
+    :busy => "refused busy a sweep is running"
   }
 }
 

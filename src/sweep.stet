@@ -4,7 +4,7 @@ import ./recording { Recording, Report }
 import ./tunnel { Refusal, Tunnel }
 import ./units { Time }
 
-pub type State = running | done
+pub type State = running | done | stopped | interrupted
 
 pub type Sweep {
   pub readonly number: Int,
@@ -48,6 +48,12 @@ pub fn Sweep.advance(edit self, now: Time, report: Report?) fails Refusal {
   }
 
   if @pending is some(next) { @tunnel = next.tunnel } else { @tunnel.set_speed(now, 0) }
+}
+
+pub fn Sweep.end_early(edit self, reason: State) {
+  require @state is :running, reason is :stopped | :interrupted
+
+  @state = reason
 }
 
 // Tries the move on a copy of the tunnel. Returns none if the zero wouldn't last.

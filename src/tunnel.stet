@@ -15,6 +15,7 @@ pub type Refusal =
   | zero_expired
   | interrupted
   | isolated_tap(Tap)
+  | busy
 
 pub type Tunnel {
   pub readonly motion: Motion,
