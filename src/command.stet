@@ -1,4 +1,5 @@
 // Reads a line as a command. Every number's range is checked here.
+import ./plan { Plan }
 import ./recording { Seconds }
 import ./tower { Tap }
 import ./units { Angle, Speed, Tenths }
@@ -15,6 +16,7 @@ pub type Command =
   | zero
   | record(Seconds)
   | set_blocked(tap: Tap, is_blocked: Bool)
+  | sweep(Plan)
 
 pub type ParseError = unknown_command | bad_argument(usage: Text)
 
@@ -33,6 +35,7 @@ pub fn parse(line: [u8]) -> Command {
     "record" => :record(parse_seconds(arguments))
     "block" => :set_blocked(parse_tap(arguments), true)
     "unblock" => :set_blocked(parse_tap(arguments), false)
+    "sweep" => :sweep(parse_plan(arguments))
     else => fail ParseError.unknown_command
   }
 }
@@ -67,6 +70,18 @@ fn parse_seconds(arguments: [Str]) -> Seconds {
   }
 
   fail ParseError.bad_argument("give a whole number of seconds from 1 to 300")
+}
+
+fn parse_plan(arguments: [Str]) -> Plan {
+  [speed, from, to, step, ..] = arguments
+    else fail ParseError.bad_argument("give a speed, two angles, a step and optionally the seconds")
+  Plan.between(
+    parse_speed([speed]),
+    parse_angle([from]),
+    parse_angle([to]),
+    parse_angle([step]),
+    parse_seconds(arguments[4..]),
+  ) else fail ParseError.bad_argument("give a speed and a step above 0, and at most 360 directions")
 }
 
 fn parse_tenths(arguments: [Str]) -> Int? {

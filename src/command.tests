@@ -25,6 +25,27 @@ test "a speed or a length is refused outside its range" {
   expect parse(line) fails :bad_argument(_)
 }
 
+test "a sweep's numbers are written as for speed, angle and record" {
+  expect Plan.between(205, 3400, 450, 225, 5).map(plan => Command.sweep(plan))
+    == parse("sweep 20.5 340 45.0 22.5")
+  expect parse("sweep 30 0 359.9 1 300") is :sweep(Plan { seconds: 300, directions: 360, .. })
+  arguments = each(
+    "",
+    "20 0 90",
+    "20 0 90 10 5 5",
+    "30.1 0 90 10",
+    "20 360 90 10",
+    "20 0 360 10",
+    "20 0 90 360",
+    "20 0 90 -10",
+    "20 0 90 0.05",
+    "20 0 90 10 0",
+    "20 0 90 10 301",
+    "20 0 90 10 1.5",
+  )
+  expect parse("sweep {arguments}") fails :bad_argument(_)
+}
+
 test "no line makes the parser panic" (line: List<u8>) {
   _ = parse(line) catch _ {}
 }

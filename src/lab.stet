@@ -120,6 +120,18 @@ pub fn Lab.start_sweep(edit self, script: Script, now: Time, plan: Plan) -> Int 
   @sweep_count()
 }
 
+// The sweep that a script is waiting on, or else the reason that it ended early.
+pub fn Lab.follow_sweep(self, script: Script, number: Int) -> Frozen<Sweep> fails Refusal {
+  // Its script only misses 20 later sweeps if this one was cut short while a report was worked out.
+  found = @find_sweep(number)
+    else fail if @is_barred(script) { Refusal.stopped } else { Refusal.interrupted }
+  match found.state {
+    :running | :done => found
+    :stopped => fail Refusal.stopped
+    :interrupted => fail Refusal.interrupted
+  }
+}
+
 // Takes the next step of a script's sweep, unless that has ended since the script last looked.
 pub fn Lab.advance_sweep(edit self, script: Script, now: Time, report: Report?) fails Refusal {
   latest = @latest_sweep else return
@@ -139,8 +151,7 @@ pub fn Lab.end_disturbed_sweep(edit self) {
   @latest_sweep = Frozen.of(ended)
 }
 
-// Why the running sweep can't go on. A stop may leave the tunnel as it was, but always bars its
-// script.
+// Why the running sweep can't go on. A stop needn't change the tunnel, but it bars the sweeper.
 fn Lab.disturbance(self) -> sweep.State? {
   latest = try @latest_sweep
   if latest.state is not :running { return none }

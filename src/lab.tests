@@ -85,4 +85,7 @@ test "the latest 20 sweeps are kept, counting one that's running" {
     state.tunnel.set_blocked(0, count % 2 == 1)
     state.end_disturbed_sweep()
   }
+
+  // A script is told that its sweep ended early, whether or not that's still kept.
+  expect state.follow_sweep(script, each(25, 26, 45)) fails :interrupted
 }

@@ -484,3 +484,70 @@ test "a recording that the blocked taps rule out is refused at once" with scenar
     expect reply.ends_with(" substituted=N1A,N2A,N5B,E2D")
   })
 }
+
+const interrupted = "refused interrupted the tunnel was changed before the recording was done"
+
+test "a sweep slows for the angles that it passes, and takes the tunnel as it finds it"
+    with scenarios {
+  with_server(() => {
+    expect ask("sweep 28 90 270 180 1")
+      .contains(" state=done speed=28.0 from=90.0 step=180.0 seconds=1 recorded=2 ")
+    for line in ["speed 30", "wait"] { expect ask(line).starts_with("ok ") }
+    expect ask("sweep 20 0 0 10 1").starts_with(
+      "ok sweep=2 state=done speed=20.0 from=0.0 step=10.0 seconds=1 recorded=1 directions=1 zeros=1 "
+    )
+  })
+}
+
+test "a sweep zeroes again when it has to, and only then" with scenarios {
+  (seconds, zeros) = each((250, 1), (300, 2))
+  with_server(() => {
+    expect replies_within(6m, "script", "sweep 20 0 10 10 {seconds}\n") == []
+    expect exchange("script", "").starts_with(
+      "ok sweep=1 state=done speed=20.0 from=0.0 step=10.0 seconds={seconds} recorded=2 directions=2 zeros={zeros} "
+    )
+  })
+}
+
+test "a sweep sends the earlier replies first, and holds back the later lines" with scenarios {
+  with_server(() => {
+    expect replies_within(17s, "script", "limit 0\nsweep 20 0 0 10\nstatus\n")
+      == ["ok angle=0.0 limit=22.3"]
+    [summary, status] = replies_within(2s, "script", "") else panic("each line gets a reply")
+    expect summary.starts_with("ok sweep=1 state=done ")
+    expect status.starts_with("ok speed=20.0 angle=0.0 target_speed=0.0 target_angle=0.0 ")
+  })
+}
+
+// This sweep slows the fan for 5 s, waits 3 s for still air, and has settled by 21 s.
+test "a stop or a change ends a sweep at once, at any stage, and the tunnel stays so"
+    with scenarios {
+  line = each("speed 0", "speed 0.1", "angle 0.1", "block N1A", "unblock N5B")
+  delay = each(1s, 7s, 12s, 20s, 23s, 27s)
+  with_server(() => {
+    for earlier in ["speed 10", "wait"] { expect ask(earlier).starts_with("ok ") }
+    expect replies_within(delay, "a", "sweep 20 0 10 10\n") == []
+    expect ask(line).starts_with("ok ")
+    expect replies_within(10ms, "a", "") == [if line == "speed 0" { stopped } else { interrupted }]
+
+    left = ask("status")
+    wait(50s)
+    later = ask("status")
+    for key in ["target_speed", "target_angle"] {
+      expect number_in(later, key) == number_in(left, key)
+    }
+
+    expect later.contains(" zero_expires_in=none ") == (delay < 8s)
+  })
+}
+
+test "a shutdown doesn't wait for a sweep" with scenarios {
+  with_server(() => {
+    expect replies_within(1m, "script", "sweep 20 0 90 10 300\n") == []
+    since = checkpoint()
+    send_sigterm()
+    expect since.exit_codes() == [0]
+    expect checkpoint().at - since.at < 1000
+    expect exchange("script", "") == "error shutting_down the server is stopping"
+  })
+}

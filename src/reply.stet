@@ -4,9 +4,11 @@ import ./figures
 import ./motion { Setting }
 import ./recording { Report }
 import ./strength
+import ./sweep { Sweep }
 import ./tower { Tap }
 import ./tunnel { Refusal, Tunnel }
 import ./units { Angle, Tenths, Time }
+import ./worst
 
 pub fn parse_error(error: ParseError) -> Text {
   match error {
@@ -66,6 +68,36 @@ pub fn recorded(report: Report) -> Text {
     "peak_tap={tower.name(report.peak.tap)}",
     "substituted={tap_names(report.substituted)}",
   ]
+
+  "ok {fields.join(" ")}"
+}
+
+pub fn summary(swept: Sweep) -> Text {
+  plan = swept.plan
+  var fields: List<Text> = [
+    "sweep={swept.number}",
+    "state={swept.state.name}",
+    "speed={Tenths.units(plan.speed)}",
+    "from={Tenths.units(plan.from)}",
+    "step={Tenths.units(plan.step)}",
+    "seconds={plan.seconds}",
+    "recorded={swept.reports.size}",
+    "directions={plan.directions}",
+    "zeros={swept.zeros}",
+  ]
+
+  if worst.among(swept.reports) is some(found) {
+    fields += [
+      "force_n={figures.force(found.force)}",
+      "force_angle={Tenths.units(found.force.setting.angle)}",
+      "twist_nm={figures.twist(found.twist)}",
+      "twist_angle={Tenths.units(found.twist.setting.angle)}",
+      "peak_suction_pa={figures.peak_suction(found.suction)}",
+      "peak_angle={Tenths.units(found.suction.setting.angle)}",
+      "peak_tap={tower.name(found.suction.peak.tap)}",
+      "substituted={tap_names(found.substituted)}",
+    ]
+  }
 
   "ok {fields.join(" ")}"
 }

@@ -57,8 +57,9 @@ pub fn Sweep.end_early(edit self, reason: State) {
 }
 
 // Tries the move on a copy of the tunnel. Returns none if the zero wouldn't last.
-fn schedule_direction(take trial: Tunnel, now: Time, plan: Plan, index: Int) -> Recording?
+fn schedule_direction(state: Tunnel, now: Time, plan: Plan, index: Int) -> Recording?
     fails Refusal {
+  var trial = state
   trial.request(now, plan.setting(index))
   recording.schedule(trial, now, plan.seconds) catch :zero_expired { none }
 }

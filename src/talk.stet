@@ -6,8 +6,10 @@ import tasks
 import server/listener { Connection }
 import ./command { Command }
 import ./lab { Lab, Script }
-import ./recording { Report, Seconds }
+import ./plan { Plan }
+import ./recording { Recording, Report, Seconds }
 import ./reply
+import ./sweep { Sweep }
 import ./tunnel { Refusal, Tunnel }
 import ./tunnel_clock { TunnelClock }
 import ./units { Time }
@@ -15,6 +17,7 @@ import ./units { Time }
 pub shared port Shared = SharedState<Lab>
 
 const tunnel_changed = tasks.Notify.new()
+const sweep_ended = tasks.Notify.new()
 const max_line_size = 256
 
 pub const options: listener.Options = listener.Options {
@@ -104,6 +107,7 @@ fn run(edit connection: Connection, clock: TunnelClock, script: Script, request:
     :wait => reply.settled(
       wait_for(edit connection, clock, state => state.motion.settled_at()).motion.target
     )
+    :sweep(plan) => reply.summary(run_sweep(edit connection, clock, script, plan))
   }
 }
 
@@ -139,11 +143,53 @@ fn record(edit connection: Connection, clock: TunnelClock, seconds: Seconds) -> 
   pending =
     shared_state.read(Shared, state => recording.schedule(state.tunnel, clock.now(), seconds))
   at_end = wait_for(edit connection, clock, state => pending.due(state))
-  now = clock.now()
+  work_out(pending, at_end, clock.now())
+}
 
-  // A long recording has millions of samples, and mustn't hold up a script that's stopping the fan.
-  // With no deadline, there's no result only if a shutdown has canceled this task.
-  cores.compute(() => pending.finish(at_end, now)) else fail listener.EndReason.draining
+// A long recording has millions of samples, and mustn't hold up a script that's stopping the fan.
+// With no deadline, there's no result only if a shutdown has canceled this task.
+fn work_out(pending: Recording, state: Tunnel, now: Time) -> Report {
+  cores.compute(() => pending.finish(state, now)) else fail listener.EndReason.draining
+}
+
+// Once a sweep has started, nothing here touches the connection. So a script that leaves, or stops
+// reading, can't end the sweep or hold it up with the fan running.
+fn run_sweep(
+  edit connection: Connection,
+  clock: TunnelClock,
+  script: Script,
+  plan: Plan,
+) -> Frozen<Sweep> {
+  connection.flush() catch _ {}  // The sweep goes ahead even if its script has already left.
+  number = change(clock, script, (state, sender, now) => {
+    state.start_sweep(sender else panic("a command has a sender"), now, plan)
+  })
+
+  loop {
+    latest = shared_state.read(Shared, state => state.follow_sweep(script, number))
+    if latest.state is :done { return latest }
+    if listener.is_draining() { fail listener.EndReason.draining }
+
+    // A shutdown doesn't end this wait, so it's kept short.
+    left = clock.until(latest.due())
+    if left > 0s {
+      _ = sweep_ended.wait_until(
+        min(left, 500ms),
+        () => shared_state.read(Shared, state => state.running_sweep() != number),
+      )
+      continue
+    }
+
+    report: Report? = if latest.pending is some(pending) {
+      work_out(pending, latest.tunnel, clock.now())
+    } else {
+      none
+    }
+
+    change(clock, script, (state, sender, now) => {
+      state.advance_sweep(sender else panic("a command has a sender"), now, report)
+    })
+  }
 }
 
 // The clock is read inside the change, so that changes happen in the order of their times.
@@ -160,8 +206,10 @@ fn change<R: Owned, E>(
     now = clock.now()
     before = state
     answer = apply(edit state, sender, now)
+    state.end_disturbed_sweep()
     must_be_allowed(before, state, sender, now)
     if state.tunnel != before.tunnel { tx.wake_all(tunnel_changed) }
+    if state.running_sweep() != before.running_sweep() { tx.wake_all(sweep_ended) }
     answer
   })
 }
