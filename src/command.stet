@@ -17,6 +17,8 @@ pub type Command =
   | record(Seconds)
   | set_blocked(tap: Tap, is_blocked: Bool)
   | sweep(Plan)
+  | show_summary(number: Int?)
+  | show_result(number: Int, angle: Angle)
 
 pub type ParseError = unknown_command | bad_argument(usage: Text)
 
@@ -36,6 +38,8 @@ pub fn parse(line: [u8]) -> Command {
     "block" => :set_blocked(parse_tap(arguments), true)
     "unblock" => :set_blocked(parse_tap(arguments), false)
     "sweep" => :sweep(parse_plan(arguments))
+    "summary" => :show_summary(if arguments.is_empty() { none } else { parse_number(arguments) })
+    "result" => :show_result(parse_number(arguments.first_items(1)), parse_angle(arguments[1..]))
     else => fail ParseError.unknown_command
   }
 }
@@ -82,6 +86,20 @@ fn parse_plan(arguments: [Str]) -> Plan {
     parse_angle([step]),
     parse_seconds(arguments[4..]),
   ) else fail ParseError.bad_argument("give a speed and a step above 0, and at most 360 directions")
+}
+
+fn parse_number(arguments: [Str]) -> Int {
+  if arguments is [word] {
+    if word.to_int() is some(number) and number >= 1 { return number }
+
+    // One that's too large for an Int is still a whole number, and no sweep gets that far.
+    digits = word.trim_prefix("+").bytes
+    if digits.all(byte => byte.is_digit()) and digits.any(byte => byte != '0') {
+      return Int.max_value()
+    }
+  }
+
+  fail ParseError.bad_argument("give a sweep's number, which is a whole number from 1 up")
 }
 
 fn parse_tenths(arguments: [Str]) -> Int? {

@@ -46,6 +46,19 @@ test "a sweep's numbers are written as for speed, angle and record" {
   expect parse("sweep {arguments}") fails :bad_argument(_)
 }
 
+test "a sweep's number is a whole number from 1 up, however large" {
+  expect parse("summary") == :show_summary(none)
+  expect parse("summary {each("1", "01", "+1")}") == :show_summary(1)
+  expect parse("result 21 22.5") == :show_result(21, 225)
+  expect parse("summary {each("", "+")}99999999999999999999") is :show_summary(some(_))
+  word = each("0", "00", "-1", "+", "++1", "1.0", "1e1", "one", "-99999999999999999999", "1 1")
+  expect parse(each("summary {word}", "result {word} 0")) fails :bad_argument(_)
+}
+
+test "a result needs a number and a direction" {
+  expect parse(each("result", "result 1", "result 1 360", "result 1 0.05")) fails :bad_argument(_)
+}
+
 test "no line makes the parser panic" (line: List<u8>) {
   _ = parse(line) catch _ {}
 }

@@ -21,9 +21,13 @@ fn exchange(connection: Str, text: Str) -> Text {
 
 fn ask(line: Str) -> Text { exchange("script", "{line}\n") }
 
-fn number_in(reply: Str, key: Str) -> F64 {
+fn field_in(reply: Str, key: Str) -> Text {
   field = reply.words().first_where(word => word.starts_with("{key}=")) else panic("no such field")
-  field.trim_prefix("{key}=").to_float() else panic("not a number")
+  field.trim_prefix("{key}=")
+}
+
+fn number_in(reply: Str, key: Str) -> F64 {
+  field_in(reply, key).to_float() else panic("not a number")
 }
 
 test "a tap is described" with scenarios {
@@ -549,5 +553,124 @@ test "a shutdown doesn't wait for a sweep" with scenarios {
     expect since.exit_codes() == [0]
     expect checkpoint().at - since.at < 1000
     expect exchange("script", "") == "error shutting_down the server is stopping"
+  })
+}
+
+const no_result = "refused no_result nothing is kept for that"
+
+test "any script can read a sweep's results, and one goes on when its script leaves"
+    with scenarios {
+  with_server(() => {
+    connect(["a", "script"])
+    first = exchange("a", "sweep 20 20 80 30\n")
+    (at_20, at_80) = (ask("result 1 20"), ask("result 1 80"))
+    expect first
+      == "ok sweep=1 state=done speed=20.0 from=20.0 step=30.0 seconds=5 recorded=3 directions=3"
+        + " zeros=1 force_n={field_in(at_20, "force_n")} force_angle=20.0"
+        + " twist_nm={field_in(at_80, "twist_nm")} twist_angle=80.0"
+        + " peak_suction_pa={field_in(at_80, "peak_suction_pa")} peak_angle=80.0"
+        + " peak_tap={field_in(at_80, "peak_tap")} substituted=N5B,E2D"
+    expect 22.3 < number_in(first, "force_n") < 22.5
+    expect -0.19 < number_in(first, "twist_nm") < -0.17
+    expect ask("status").contains(" target_speed=0.0 target_angle=80.0 ")
+    expect ask("speed 10").starts_with("ok ")
+
+    expect ask("block W1A").starts_with("ok ")
+    expect replies_within(10ms, "a", "sweep 20 340 45 30\n") == []
+    for connection in ["a", "script"] { close(connection) }
+    wait(2m)
+    second = ask("summary")
+    expect second.starts_with("ok sweep=2 state=done ")
+    expect second.contains(" recorded=3 directions=3 ") and second.contains(" force_angle=10.0 ")
+    expect second.ends_with(" substituted=N5B,E2D,W1A")
+    for angle in [340, 10, 40] {
+      expect ask("result 2 {angle}").starts_with("ok speed=20.0 angle={angle}.0 force_n=")
+    }
+
+    for line in ["result 2 45", "result 3 10", "summary 99999999999999999999"] {
+      expect ask(line) == no_result
+    }
+
+    expect (ask("summary 1"), ask("result 1 20")) == (first, at_20)
+  })
+}
+
+test "a sweep that's refused changes nothing" with scenarios {
+  with_server(() => {
+    expect ask("sweep 25 90 180 10")
+      == "refused overload 25.0 m/s is over the limit of 24.8 m/s at 140.0 degrees"
+    for line in ["sweep 0 0 90 10", "sweep 20 0 90 0", "sweep 20 0 36 0.1", "summary 0"] {
+      expect ask(line).starts_with("error bad_argument ")
+    }
+
+    for tap in ["N1A", "N1B", "N2A"] { expect ask("block {tap}").starts_with("ok ") }
+    expect ask("sweep 20 0 90 10") == "refused isolated_tap N1A and all its neighbors are blocked"
+    expect ask("summary") == no_result
+    status = ask("status")
+    expect status.contains(" target_speed=0.0 target_angle=0.0 ")
+    expect status.contains(" zero_expires_in=none ")
+  })
+}
+
+test "a stop while the fan is slowing for a zero ends the sweep, and keeps its results"
+    with scenarios {
+  with_server(() => {
+    expect replies_within(1m, "a", "sweep 20 0 10 10 300\n") == []
+    expect ask("sweep 10 0 0 10") == "refused busy a sweep is running"
+    expect ask("summary")
+      == "ok sweep=1 state=running speed=20.0 from=0.0 step=10.0 seconds=300 recorded=0 directions=2 zeros=1"
+    close("script")
+    wait(257s)
+    slowing = ask("status")
+    expect slowing.contains(" target_speed=0.0 ") and number_in(slowing, "speed") > 5.0
+    recorded = ask("result 1 0")
+    expect ask("speed 0").starts_with("ok ")
+    expect replies_within(10ms, "a", "") == [stopped]
+    expect exchange("a", "sweep 20 0 10 10 300\n") == stopped
+
+    close("script")
+    wait(1m)
+    expect ask("status").contains(" target_speed=0.0 target_angle=0.0 settles_in=0.0 air=still ")
+    summary = ask("summary")
+    expect summary.contains(" state=stopped ")
+      and summary.contains(" recorded=1 directions=2 zeros=1 ")
+    expect recorded.starts_with("ok ") and ask("result 1 0") == recorded
+    expect ask("result 1 10") == no_result
+  })
+}
+
+test "a question leaves a sweep alone, and a change interrupts it with the fan running"
+    with scenarios {
+  with_server(() => {
+    expect replies_within(100s, "a", "sweep 20 0 90 10 60\n") == []
+    for line in ["status", "speed 20", "angle 10", "block N5B", "wait", "record 1"] {
+      expect ask(line).starts_with("ok ")
+    }
+
+    for line in ["speed 30", "zero"] { expect ask(line).starts_with("refused ") }
+    expect replies_within(50s, "a", "") == []
+    expect ask("block W1A").starts_with("ok ")
+    expect replies_within(10ms, "a", "") == [interrupted]
+    summary = ask("summary")
+    expect summary.contains(" state=interrupted ")
+      and summary.contains(" recorded=2 directions=10 ")
+    expect summary.ends_with(" substituted=N5B,E2D")
+
+    close("script")
+    wait(100s)
+    expect ask("status")
+      .starts_with("ok speed=20.0 angle=20.0 target_speed=20.0 target_angle=20.0 ")
+    expect ask("summary") == summary
+  })
+}
+
+test "only the latest 20 sweeps can be read" with scenarios {
+  with_server(() => {
+    replies = replies_within(10m, "a", "sweep 10 0 0 10 1\n".repeat(21))
+    expect replies.size == 21
+    for index, reply in replies { expect reply.starts_with("ok sweep={index + 1} state=done ") }
+    expect (ask("summary"), ask("summary 2")) == (replies[20], replies[1])
+    expect ask("result 2 0").starts_with("ok ")
+    for line in ["summary 1", "result 1 0"] { expect ask(line) == no_result }
   })
 }

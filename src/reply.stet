@@ -28,6 +28,7 @@ pub fn refusal(reason: Refusal) -> Text {
     :interrupted => "refused interrupted the tunnel was changed before the recording was done"
     :isolated_tap(tap) => "refused isolated_tap {tower.name(tap)} and all its neighbors are blocked"
     :busy => "refused busy a sweep is running"
+    :no_result => "refused no_result nothing is kept for that"
   }
 }
 

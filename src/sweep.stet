@@ -2,7 +2,7 @@
 import ./plan { Plan }
 import ./recording { Recording, Report }
 import ./tunnel { Refusal, Tunnel }
-import ./units { Time }
+import ./units { Angle, Time }
 
 pub type State = running | done | stopped | interrupted
 
@@ -22,6 +22,10 @@ pub fn Sweep.start(number: Int, plan: Plan, take state: Tunnel, now: Time) -> Sw
   if recording.first_isolated_tap(state.blocked) is some(tap) { fail Refusal.isolated_tap(tap) }
   state.set_speed(now, 0)
   Sweep { number, plan, tunnel: state }
+}
+
+pub fn Sweep.result_at(self, angle: Angle) -> Frozen<Report>? {
+  try @reports.first_where(report => report.setting.angle == angle)
 }
 
 // When the next step can be taken.

@@ -108,6 +108,9 @@ fn run(edit connection: Connection, clock: TunnelClock, script: Script, request:
       wait_for(edit connection, clock, state => state.motion.settled_at()).motion.target
     )
     :sweep(plan) => reply.summary(run_sweep(edit connection, clock, script, plan))
+    :show_summary(number) => reply.summary(kept_sweep(number))
+    :show_result(number, angle) =>
+      reply.recorded(kept_sweep(number).result_at(angle) else fail Refusal.no_result)
   }
 }
 
@@ -190,6 +193,12 @@ fn run_sweep(
       state.advance_sweep(sender else panic("a command has a sender"), now, report)
     })
   }
+}
+
+// With no number, it's the latest.
+fn kept_sweep(number: Int?) -> Frozen<Sweep> {
+  shared_state.read(Shared, state => state.find_sweep(number else state.sweep_count()))
+    else fail Refusal.no_result
 }
 
 // The clock is read inside the change, so that changes happen in the order of their times.

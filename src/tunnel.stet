@@ -16,6 +16,7 @@ pub type Refusal =
   | interrupted
   | isolated_tap(Tap)
   | busy
+  | no_result
 
 pub type Tunnel {
   pub readonly motion: Motion,
