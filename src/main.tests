@@ -674,3 +674,69 @@ test "only the latest 20 sweeps can be read" with scenarios {
     for line in ["summary 1", "result 1 0"] { expect ask(line) == no_result }
   })
 }
+
+test "of the sweeps that race to start, one runs and the others are busy" with scenarios {
+  with_server(() => {
+    replies = simulate(
+      only: [],
+      () => tasks.map_index(3, i => exchange("script-{i}", "sweep 10 {i} {i} 1 1\n")),
+    )
+    expect replies.count(reply => reply == "refused busy a sweep is running") == 2
+    expect replies.count(reply => reply.starts_with("ok sweep=1 state=done ")) == 1
+    expect replies.has(ask("summary"))
+  })
+}
+
+// This sweep zeroes at once, and its recordings end at 5 s and 9.1 s. At those delays the other
+// line may come just before the sweep's step, or just after it.
+test "a command that races with a sweep's step has the last word" with scenarios {
+  (line, ending, mark) = each(
+    ("speed 0", "stopped", " target_speed=0.0 "),
+    ("speed 3", "interrupted", " target_speed=3.0 "),
+    ("angle 90", "interrupted", " target_angle=90.0 "),
+  )
+  delay = each(1ms, 5s, 9100ms)
+  with_server(() => {
+    connect(["script-0", "script-1"])
+    replies = simulate(only: [], () => tasks.map_index(2, i => {
+      if i == 0 { return exchange("script-0", "sweep 2 0 1 1 1\n") }
+      _ = tasks.sleep(delay)
+      exchange("script-1", "{line}\n")
+    }))
+
+    expect replies[1].starts_with("ok ")
+    (summary, status) = (ask("summary"), ask("status"))
+    if replies[0].starts_with("ok ") {
+      expect replies[0] == summary and summary.contains(" recorded=2 ")
+      if delay > 9s { expect status.contains(mark) }
+    } else {
+      expect replies[0].starts_with("refused {ending} ") and status.contains(mark)
+      was_barred_first = delay == 1ms and ending == "stopped" and summary == no_result
+      expect summary.contains(" state={ending} ") or was_barred_first
+    }
+
+    wait(30s)
+    expect ask("summary") == summary
+    later = ask("status")
+    for key in ["target_speed", "target_angle"] {
+      expect field_in(later, key) == field_in(status, key)
+    }
+  })
+}
+
+test "a sweep interrupts a recording, and waits for still air to take a zero of its own"
+    with scenarios {
+  with_server(() => {
+    for line in ["zero", "angle 90", "speed 30"] { expect ask(line).starts_with("ok ") }
+    expect replies_within(30s, "recorder", "record 300\n") == []
+    expect replies_within(10ms, "script", "sweep 20 0 0 10 300\n") == []
+    expect replies_within(10ms, "recorder", "") == [interrupted]
+
+    // The fan takes 15 s to stop, and the air 3 s more.
+    wait(17s)
+    expect exchange("recorder", "summary\n").ends_with(" zeros=0")
+    wait(1s)
+    expect exchange("recorder", "summary\n").ends_with(" zeros=1")
+    expect number_in(exchange("recorder", "status\n"), "zero_expires_in") > 599.0
+  })
+}
