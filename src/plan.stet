@@ -1,5 +1,5 @@
 // What a sweep was asked to record.
-import ./motion { Setting }
+import ./motion { Setting, is_safe }
 import ./recording { Seconds }
 import ./strength
 import ./units { Angle, Speed, full_turn }
@@ -13,9 +13,21 @@ pub type Plan {
   pub readonly seconds: Seconds,
   pub readonly directions: Int,  // how many there are
 } where speed > 0 and step > 0 and 1 <= directions <= max_directions
+  claim (@directions - 1) * @step < full_turn
 
 // Returns none if the speed or the step is 0, or if there would be too many directions.
 pub fn Plan.between(speed: Speed, from: Angle, to: Angle, step: Angle, seconds: Seconds) -> Plan? {
+  spec span = (to - from).floor_mod(3600)
+  claim (result is none) == (speed == 0 or step == 0 or 360 * step <= span)
+  claim if result is some(plan) {
+    (plan.speed, plan.from, plan.step, plan.seconds) == (speed, from, step, seconds)
+  }
+
+  // The last direction isn't past `to`, and one more would be.
+  claim if result is some(plan) {
+    (plan.directions - 1) * step <= span < plan.directions * step
+  }
+
   if speed == 0 or step == 0 { return none }
   directions = (to - from).floor_mod(full_turn) / step + 1
   if directions > max_directions { return none }
@@ -30,10 +42,32 @@ pub fn Plan.setting(self, index: Int) -> Setting {
 }
 
 pub fn Plan.first_overload(self) -> Setting? {
+  claim (result is none) == @is_safe_before(@directions)
+  claim if result is some(setting) {
+    not is_safe(setting)
+      and any index in 0..@directions { @setting(index) == setting and @is_safe_before(index) }
+  }
+
   for index in 0..@directions {
     setting = @setting(index)
     if setting.speed > strength.speed_limit(setting.angle) { return setting }
   }
 
   none
+}
+
+pub spec fn Plan.is_safe_before(self, end: Int) -> Bool {
+  every index in 0..min(end, @directions) { is_safe(@setting(index)) }
+}
+
+pub proof fn repeats_no_direction(plan: Plan, earlier: Int, later: Int) {
+  require 0 <= earlier < later < plan.directions
+
+  claim plan.setting(earlier).angle != plan.setting(later).angle
+}
+
+pub proof fn is_safe_at(plan: Plan, index: Int) {
+  require plan.is_safe_before(plan.directions), 0 <= index < plan.directions
+
+  claim is_safe(plan.setting(index))
 }

@@ -140,7 +140,7 @@ fn Recording.scan(self) -> (Measured, Peak?) {
   (measured, peak)
 }
 
-spec fn is_cut_off(blocked: [Bool; tap_count], tap: Tap) -> Bool {
+pub spec fn is_cut_off(blocked: [Bool; tap_count], tap: Tap) -> Bool {
   blocked[tap] and every other in 0..tap_count {
     if tower.are_neighbors(tap, other) { blocked[other] }
   }

@@ -56,11 +56,16 @@ pub fn handle_connection(edit connection: Connection, clock: TunnelClock) {
 fn enroll(clock: TunnelClock) -> Script { change(clock, none, (state, _, _) => state.connect()) }
 
 fn run(edit connection: Connection, clock: TunnelClock, script: Script, request: Command) -> Text {
-  // A command makes no change but the one that it asks for.
-  claim before Tunnel.set_speed(_, _, speed) { request == :set_speed(speed) }
+  // A command makes no change but the one that it asks for. A sweep also stops the fan and zeroes.
+  claim before Tunnel.set_speed(_, _, speed) {
+    request == :set_speed(speed) or (request is :sweep(_) and speed == 0)
+  }
+
   claim before Tunnel.set_angle(_, _, angle) { request == :set_angle(angle) }
-  claim before Tunnel.take_zero(_, _) { request is :zero }
+  claim before Tunnel.take_zero(_, _) { request is :zero | :sweep(_) }
   claim before Tunnel.set_blocked(_, tap, is_blocked) { request == :set_blocked(tap, is_blocked) }
+  claim before Tunnel.request(_, _, _) { request is :set_speed(_) | :set_angle(_) | :sweep(_) }
+  claim before run_sweep(_, _, sender, plan) { sender == script and request == :sweep(plan) }
 
   // It's made in this script's name, and a speed goes by the rule about stops.
   claim before must_be_allowed(_, _, sender, _) { sender == script }
@@ -77,8 +82,17 @@ fn run(edit connection: Connection, clock: TunnelClock, script: Script, request:
   claim if succeeds and request is :set_blocked(_, _) { Tunnel.set_blocked returned _ }
 
   // A recording is as long as was asked for, and its reply is of the report that was accepted.
-  claim before recording.schedule(_, _, seconds) { request == :record(seconds) }
-  claim before reply.recorded(report) { recording.Recording.finish returned report }
+  claim before recording.schedule(_, _, seconds) {
+    request == :record(seconds) or request is :sweep(_)
+  }
+
+  claim before reply.recorded(report) {
+    if request is :show_result(_, _) {
+      any Sweep.result_at(_, _) returned found { found is some(kept) and kept.value == report }
+    } else {
+      recording.Recording.finish returned report
+    }
+  }
 
   match request {
     :describe_tap(tap) => reply.tap_description(tap)

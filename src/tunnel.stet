@@ -74,7 +74,7 @@ pub fn Tunnel.set_angle(edit self, now: Time, angle: Angle) fails Refusal {
 
 // The zero and the taps are left alone, and a new target's move starts from where the old move had
 // got to. The same target again changes nothing, so it doesn't interrupt a recording.
-spec fn Tunnel.has_only_moved(self, before: Tunnel, now: Time) -> Bool {
+pub spec fn Tunnel.has_only_moved(self, before: Tunnel, now: Time) -> Bool {
   if @motion.target == before.motion.target { return self == before }
   self == Tunnel { ..before, motion: @motion } and @motion.takes_over(before.motion, now)
 }
