@@ -77,6 +77,28 @@ pub proof fn is_never_barred_alone(run: [Entry], script: Script) {
   if run.size > 1 { is_never_barred_alone(run[..run.size - 1], script) }
 }
 
+// Once another script has stopped the fan or changed the tunnel, the sweep that was running never
+// runs again. So `Lab.advance_sweep` takes no more of its steps.
+pub proof fn a_disturbed_sweep_stays_ended(run: [Entry], at: Int, other: Script, sweeper: Script) {
+  require is_run(run), 0 < at < run.size
+
+  spec before = run[at - 1].lab
+  spec after = run[at].lab
+
+  require before.running_sweep() is not none,
+    before.sweeper == sweeper,
+    before.has_connected(sweeper)
+  require run[at].sender == other, other != sweeper
+  require after.tunnel != before.tunnel or after.is_stopped_by(other)
+
+  claim run[run.size - 1].lab.running_sweep() != before.running_sweep()
+  claim run[run.size - 1].lab.sweep_count() >= before.sweep_count()
+
+  if run.size > at + 1 {
+    a_disturbed_sweep_stays_ended(run[..run.size - 1], at, other, sweeper)
+  }
+}
+
 // When the zero was taken, the fan was off and had been for three seconds.
 pub proof fn is_zeroed_in_still_air(run: [Entry], time: Time) {
   require is_run(run)

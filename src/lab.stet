@@ -26,6 +26,15 @@ pub type Lab {
   earlier_sweeps: List<Frozen<Sweep>> = [],
 }
   claim @barred_below <= @connections
+  claim if @latest_sweep is some(latest) {
+    @sweeper is not none
+      and @earlier_sweeps.size == min(latest.number, kept_sweeps) - 1
+      and every at, earlier in @earlier_sweeps {
+        earlier.number == latest.number - @earlier_sweeps.size + at
+      }
+  } else {
+    @earlier_sweeps.is_empty()
+  }
 
 pub fn Lab.new(tunnel: Tunnel) -> Lab {
   claim result.is_fresh() == tunnel.is_fresh()
@@ -33,7 +42,9 @@ pub fn Lab.new(tunnel: Tunnel) -> Lab {
   Lab { tunnel }
 }
 
-pub spec fn Lab.is_fresh(self) -> Bool { @tunnel.is_fresh() and @connections == 0 }
+pub spec fn Lab.is_fresh(self) -> Bool {
+  @tunnel.is_fresh() and @connections == 0 and @latest_sweep is none
+}
 
 pub fn Lab.is_barred(self, script: Script) -> Bool {
   script.number < @barred_below and @spared != script
@@ -53,10 +64,27 @@ pub spec fn Lab.may_become(self, after: Lab, sender: Script?, now: Time) -> Bool
     after.is_barred(script) == @is_barred(script) or (after.is_barred(script) and may_be_barred)
   }
 
+  // A sweep that has ended never runs again, and only its own script takes its steps.
+  keeps_sweep = if after.running_sweep() == @sweep_count() {
+    @running_sweep() is not none
+      and after.sweeper == @sweeper
+      and (sender == @sweeper or after.latest_sweep == @latest_sweep)
+  }
+
   @tunnel.may_become(after.tunnel, now)
     and after.connections >= @connections
     and (speed == 0 or speed == @tunnel.motion.target.speed or may_start_fan)
     and keeps_bars
+    and after.sweep_count() >= @sweep_count()
+    and keeps_sweep
+    and after.is_undisturbed()
+}
+
+// If a sweep is running, the tunnel is as it left it, and nobody has stopped the fan on it.
+pub spec fn Lab.is_undisturbed(self) -> Bool {
+  if @latest_sweep is some(latest) and latest.state is :running {
+    @tunnel == latest.tunnel and @sweeper is some(script) and not @is_barred(script)
+  }
 }
 
 // This is how a stop leaves things.
@@ -102,12 +130,30 @@ pub fn Lab.running_sweep(self) -> Int? {
 }
 
 pub fn Lab.find_sweep(self, number: Int) -> Frozen<Sweep>? {
+  claim (result is not none) == (max(1, @sweep_count() - 19) <= number <= @sweep_count())
+  claim if result is some(found) { found.number == number }
+
   if number == @sweep_count() { return @latest_sweep }
-  try @earlier_sweeps.first_where(earlier => earlier.number == number)
+  try @earlier_sweeps.get(@earlier_sweeps.size - (@sweep_count() - number))
 }
 
 // Returns the new sweep's number.
 pub fn Lab.start_sweep(edit self, script: Script, now: Time, plan: Plan) -> Int fails Refusal {
+  spec is_barred = (old self).is_barred(script)
+  claim (fails :stopped) == is_barred
+  claim (fails :busy) == (not is_barred and (old self).running_sweep() is not none)
+  claim if fails { identical(self, old self) }
+  claim if succeeds {
+    result == (old self).sweep_count() + 1
+      and @running_sweep() == result
+      and @latest_sweep?.plan == plan
+      and @sweeper == script
+      and @is_undisturbed()
+  }
+
+  // Its own stop bars nobody.
+  claim every other: Script { @is_barred(other) == (old self).is_barred(other) }
+
   if @is_barred(script) { fail Refusal.stopped }
   if @running_sweep() is not none { fail Refusal.busy }
   started = Sweep.start(@sweep_count() + 1, plan, @tunnel, now)
@@ -134,6 +180,19 @@ pub fn Lab.follow_sweep(self, script: Script, number: Int) -> Frozen<Sweep> fail
 
 // Takes the next step of a script's sweep, unless that has ended since the script last looked.
 pub fn Lab.advance_sweep(edit self, script: Script, now: Time, report: Report?) fails Refusal {
+  spec may_step = (old self).running_sweep() is not none
+    and old @sweeper == script
+    and (old self).is_undisturbed()
+  claim succeeds
+  claim if not may_step { identical(self, old self) }
+
+  // A sweep doesn't disturb itself, bar anyone or touch an earlier sweep.
+  claim if may_step {
+    @is_undisturbed() and @latest_sweep?.state is some(:running | :done)
+  }
+
+  claim self == Lab { ..old self, tunnel: @tunnel, latest_sweep: @latest_sweep }
+
   latest = @latest_sweep else return
   if @sweeper != script or latest.state is not :running or @disturbance() is not none { return }
 
@@ -145,6 +204,16 @@ pub fn Lab.advance_sweep(edit self, script: Script, now: Time, report: Report?) 
 
 // `talk.change` calls this in every change, so the first command to disturb a sweep ends it.
 pub fn Lab.end_disturbed_sweep(edit self) {
+  claim if (old self).is_undisturbed() {
+    identical(self, old self)
+  } else {
+    @running_sweep() is none
+  }
+
+  // The tunnel stays as that command left it, and the finished directions are kept.
+  claim self == Lab { ..old self, latest_sweep: @latest_sweep }
+  claim @latest_sweep?.reports == old @latest_sweep?.reports
+
   reason = @disturbance() else return
   var ended = (@latest_sweep else panic("only a sweep can be disturbed")).value
   ended.end_early(reason)

@@ -177,6 +177,17 @@ fn run_sweep(
   script: Script,
   plan: Plan,
 ) -> Frozen<Sweep> {
+  // It starts one sweep, as it was asked to, and steps it in this script's name.
+  claim before Lab.start_sweep(_, sender, _, started) { sender == script and started == plan }
+  claim before Lab.advance_sweep(_, sender, _, _) { sender == script }
+
+  // Each report that it keeps was accepted just as `record`'s is.
+  claim before Lab.advance_sweep(_, _, _, report) {
+    if report is some(kept) { last work_out returned kept }
+  }
+
+  claim if succeeds { result.state is :done }
+
   connection.flush() catch _ {}  // The sweep goes ahead even if its script has already left.
   number = change(clock, script, (state, sender, now) => {
     state.start_sweep(sender else panic("a command has a sender"), now, plan)
