@@ -49,8 +49,8 @@ None.
 - A sweep zeroes as soon as the air is still, and only then turns to its next direction. It judges
   whether the zero will last by when that recording would end, counting the turn and the settling.
 - A sweep's moves and zeros interrupt another script's recording, as any change does.
-- A direction is finished once its result has been worked out, which is just after its last sample.
-  The first stop or change decides how a sweep ended, and it gains no result after that.
+- The first stop or change decides how a sweep ended, and it gains no result after that. One that comes
+  just after a direction's last sample, before the server has kept its result, loses that direction.
 - A sweep's STEP is written as an angle, so it's at most 359.9. A NUMBER is written as `record`'s
   seconds are, so `1.0` isn't one, but it may be of any size.
 - Commands are in lower case and taps in upper case. A blank line gets no reply.

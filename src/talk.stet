@@ -181,7 +181,7 @@ fn run_sweep(
   claim before Lab.start_sweep(_, sender, _, started) { sender == script and started == plan }
   claim before Lab.advance_sweep(_, sender, _, _) { sender == script }
 
-  // Each report that it keeps was accepted just as `record`'s is.
+  // Each report that it keeps was worked out just as `record`'s is.
   claim before Lab.advance_sweep(_, _, _, report) {
     if report is some(kept) { last work_out returned kept }
   }
@@ -196,27 +196,35 @@ fn run_sweep(
   loop {
     latest = shared_state.read(Shared, state => state.follow_sweep(script, number))
     if latest.state is :done { return latest }
-    if listener.is_draining() { fail listener.EndReason.draining }
 
-    // A shutdown doesn't end this wait, so it's kept short.
-    left = clock.until(latest.due())
-    if left > 0s {
-      _ = sweep_ended.wait_until(
-        min(left, 500ms),
-        () => shared_state.read(Shared, state => state.running_sweep() != number),
-      )
-      continue
-    }
-
+    // The report is worked out while the recording runs, so that the time this takes uses up none
+    // of the zero. It's only kept if the recording ends with the sweep still running.
     report: Report? = if latest.pending is some(pending) {
-      work_out(pending, latest.tunnel, clock.now())
+      work_out(pending, latest.tunnel, pending.ends_at)
     } else {
       none
     }
 
+    wait_for_step(clock, number, latest.due())
     change(clock, script, (state, sender, now) => {
       state.advance_sweep(sender else panic("a command has a sender"), now, report)
     })
+  }
+}
+
+// Waits until that time, unless the sweep ends first.
+fn wait_for_step(clock: TunnelClock, number: Int, due: Time) {
+  loop {
+    if listener.is_draining() { fail listener.EndReason.draining }
+    left = clock.until(due)
+    if left <= 0s { return }
+
+    // A shutdown doesn't end this wait, so it's kept short.
+    has_ended = sweep_ended.wait_until(
+      min(left, 500ms),
+      () => shared_state.read(Shared, state => state.running_sweep() != number),
+    )
+    if has_ended { return }
   }
 }
 
