@@ -23,7 +23,7 @@ pub type Lab {
   // Only the latest sweep can be running. They're shared, since every change copies the lab.
   pub readonly latest_sweep: Frozen<Sweep>? = none,
   pub readonly sweeper: Script? = none,  // who asked for the latest
-  earlier_sweeps: List<Frozen<Sweep>> = [],
+  earlier_sweeps: Frozen<List<Frozen<Sweep>>> = Frozen.of([]),
 }
   claim @barred_below <= @connections
   claim if @latest_sweep is some(latest) {
@@ -158,8 +158,10 @@ pub fn Lab.start_sweep(edit self, script: Script, now: Time, plan: Plan) -> Int 
   if @running_sweep() is not none { fail Refusal.busy }
   started = Sweep.start(@sweep_count() + 1, plan, @tunnel, now)
 
-  if @latest_sweep is some(latest) { @earlier_sweeps.push(latest) }
-  if @earlier_sweeps.size == kept_sweeps { _ = @earlier_sweeps.remove(0) }
+  if @latest_sweep is some(latest) {
+    @earlier_sweeps = Frozen.of(@earlier_sweeps.last_items(kept_sweeps - 2) + [latest])
+  }
+
   @tunnel = started.tunnel
   @latest_sweep = Frozen.of(started)
   @sweeper = script
