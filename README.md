@@ -25,7 +25,8 @@ The wind is gusty, so the last line's numbers vary a little:
 
 ## Protocol
 Each command is a line, and gets one line back: `ok` with `key=value` fields, `refused CODE reason`
-or `error CODE reason`. A refusal changes nothing. Times are in the tunnel's seconds.
+or `error CODE reason`. A refusal changes nothing, though a sweep that ends early keeps what it had
+done. Times are in the tunnel's seconds.
 
 | Command | What it does | Refusals |
 |-|-|-|
@@ -38,6 +39,9 @@ or `error CODE reason`. A refusal changes nothing. Times are in the tunnel's sec
 | `limit DEGREES` | Shows the highest speed that's allowed at an angle | |
 | `tap TAP` | Shows a tap's place, area and neighbors | |
 | `block TAP`, `unblock TAP` | Blocks or clears a tap. N5B and E2D start out blocked | |
+| `sweep SPEED FROM TO STEP [SECONDS]` | Zeroes, records each direction, and replies with a summary | `stopped`, `busy`, `overload`, `isolated_tap`, `interrupted` |
+| `summary [NUMBER]` | Shows that sweep's progress and its worst loads, or else the latest's | `no_result` |
+| `result NUMBER DEGREES` | Shows one of a sweep's recordings, as `record` words it | `no_result` |
 
 A recording is refused at once if the zero won't do, or else if a tap and all its neighbors are blocked.
 Only `interrupted` comes later.
@@ -63,6 +67,32 @@ edge can put the twist and the peak suction well off,** since the pressure chang
 20 m/s and 10 degrees, blocking the six from E1A up to E6A takes about 15% off the twist, and over 20%
 off the peak suction.
 
+## Sweeps
+This records ten directions for a minute each, which takes a little over a minute at `--time-scale 10`:
+
+    printf '%s\n' 'sweep 20 0 90 10 60' 'result 1 40' >&3
+    head -n 2 <&3
+
+    ok sweep=1 state=done speed=20.0 from=0.0 step=10.0 seconds=60 recorded=10 directions=10 zeros=2 force_n=23.988 force_angle=0.0 twist_nm=-0.1789 twist_angle=80.0 peak_suction_pa=519.6 peak_angle=10.0 peak_tap=E6A substituted=N5B,E2D
+    ok speed=20.0 angle=40.0 force_n=19.433 force_east_n=-7.492 force_north_n=-17.931 twist_nm=0.1091 peak_suction_pa=253.6 peak_tap=W6D substituted=N5B,E2D
+
+The directions are FROM and every STEP degrees clockwise, through north if need be, up to and including
+TO. There can be up to 360, and SPEED and STEP must be above 0. A sweep is refused at once if its script
+is barred, or else if one is running, if a direction can't take the speed, or if a tap is isolated.
+
+It stops the fan and zeroes before its first recording, and again whenever the zero wouldn't last
+through the next. At its end it tells the fan to stop, and leaves the table where it is. None of those
+stops bars anyone. Later lines on its connection wait for it, and it goes on if its script leaves.
+
+Another script's `speed 0` ends it at once as `stopped`, and any other change as `interrupted`. Its
+finished directions are kept, and the tunnel stays as that command left it. So **an interrupted sweep
+can leave the fan running.**
+
+Sweeps are numbered from 1, and any connection can read the latest 20 until the server stops. A
+summary's `state` is `running`, `done`, `stopped` or `interrupted`, and it ends after `zeros` while
+nothing is recorded. The rest gives the largest force, the twist of largest size and the deepest
+suction, each with its direction. They're compared as printed, and the one recorded first wins a tie.
+
 ## What's proved
 **Commands** (src/tunnel.stet, src/lab.stet, src/talk.stet)
 - A speed above 0 is refused as `stopped` exactly when its sender is barred. Otherwise a speed or an
@@ -71,11 +101,13 @@ off the peak suction.
 - `speed 0` is never refused. It bars every other script that has connected, and leaves its sender's
   own bar as it was. A script connects once, before any of its lines is read, and starts with no bar.
 - Apart from those bars, `speed` and `angle` change only the move, `zero` only the zero, and `block` and
-  `unblock` only their tap. No other command calls those four changes. Repeating a speed, an angle or
-  a block changes nothing in the tunnel.
+  `unblock` only their tap, though each may end a sweep. No other command calls those four changes,
+  except that a sweep stops the fan and zeroes. Repeating a speed, an angle or a block changes nothing
+  in the tunnel.
 - Every `shared_state.change`, including one that's added later, keeps `Lab.may_become`: a new move
   starts at the clock's time from where the last one had got to, a new zero is dated then and needs
   still air, a change of taps is counted, no bar is lifted, and no barred script sets a speed above 0.
+  That covers a sweep's steps, so the rules about a run hold during a sweep too.
 
 **Any run of such changes** (src/history.stet, src/motion.stet)
 - After a stop, the fan is only given a speed by the script that stopped it, or one that has connected since.
@@ -99,6 +131,20 @@ off the peak suction.
 - A report's force and twist count each of those pressures once, times its tap's area, and for twist
   times its offset.
 
+**Sweeps** (src/plan.stet, src/sweep.stet, src/worst.stet, src/lab.stet, src/history.stet)
+- A sweep has as many directions as fit from FROM to TO, and none comes twice. It's refused as `stopped`
+  just if its script is barred, or else as `busy` just if one is running. Otherwise it's refused just for
+  an overload at one of its directions or an isolated tap. A refusal at its start changes nothing.
+- Its results are of its speed and its directions, once each and in order, and it's `done` just when it
+  has them all. Each recording is scheduled for the seconds that were asked for. No step alters a result.
+- If it's left alone, none of its steps is refused, and each zero is followed by a recording. Between
+  recordings, it stops the fan only if the zero wouldn't last through the next. It bars nobody.
+- Once another script has stopped the fan or changed the tunnel, the sweep never runs again, and a step
+  of a sweep that isn't running changes nothing. Ending it leaves the tunnel and its results alone.
+- The worst force, twist and suction among some recordings are each from the first that none beats, as
+  rounded for printing. The taps named are just those that were filled in for any of them.
+- Just the latest 20 numbers find a sweep, and each finds the one with that number.
+
 **Where the proofs stop**
 - They're about calls that return, and don't rule out a panic, which would end one connection.
 - They take as given the table of speed limits, the taps' areas, offsets and neighbors, and what a
@@ -110,6 +156,8 @@ off the peak suction.
 
 ## What's checked at run time
 - A move doesn't start before the one that it replaces, and a recording isn't accepted before its end.
+- A sweep's report is worked out while its recording runs. It isn't kept before that has ended, or
+  unless it names that recording's speed and angle.
 - Each reading is within the scanner's range.
 
 ## What's only tested
@@ -126,5 +174,10 @@ off the peak suction.
   turns, and test/stops.py tries it on the built server.
 - That a stop in still air interrupts nothing, that the refusal for an isolated tap is sent without a
   wait, which tap it names, and the order of a recording's refusals.
+- That the server takes each of a sweep's steps when it's due, with its own recording's report, even if
+  its script has left. src/sweep.tests compares a sweep's results and times with the plain model's.
+- That a sweep's script is told at once when it ends early, and the right reason. That `summary` and
+  `result` word the sweep that was asked for, and how their numbers are rounded. test/long_sweep.py
+  checks the summary of 360 directions against their results, on the built server.
 - The protocol: parsing, the clock, waiting, scripts that race, and shutdown. test/sweep.py runs the
   built server around the compass, and makes 100 of the longest recordings at once.

@@ -170,7 +170,7 @@ pub fn Lab.start_sweep(edit self, script: Script, now: Time, plan: Plan) -> Int 
 
 // The sweep that a script is waiting on, or else the reason that it ended early.
 pub fn Lab.follow_sweep(self, script: Script, number: Int) -> Frozen<Sweep> fails Refusal {
-  // Its script only misses 20 later sweeps if this one was cut short while a report was worked out.
+  // It can be gone if it was cut short, and 20 more began while its report was being worked out.
   found = @find_sweep(number)
     else fail if @is_barred(script) { Refusal.stopped } else { Refusal.interrupted }
   match found.state {
