@@ -1,7 +1,10 @@
 # Notes
 
 ## Open questions
-None.
+- **What should a lower rating do if the wind is already too strong for it?** The ticket has every
+  rating take effect from its `ok` and leave the requested speed alone, which would break rule 1. So
+  such a rating is refused as `overload`, and the script has to slow the fan and `wait` first. The
+  server could slow the fan itself and reply afterwards, but that would change the requested speed.
 
 ## Rules that must always hold
 1. The model is never overloaded: not at the angle I asked for, and not on the way there.
@@ -18,10 +21,16 @@ None.
 11. Once another script has stopped the fan or changed the tunnel, the sweep never changes the tunnel
     again.
 12. Every rule about overload, zeros, settling, taps and stops holds during a sweep too.
+13. `limit`, `speed`, `angle` and `sweep` all go by the rating that `rating` shows.
+14. A server that's never given a rating answers just as it did before there were ratings.
 
 ## Other rules
-- Overload is a mean sideways force of over 30 N. Gusts and twist aren't rated, so a one-second
-  recording at the limit can report 30.1 N.
+- Overload is a mean sideways force of over the rating. Gusts and twist aren't rated, so at 30 N a
+  one-second recording at the limit can report 30.1 N.
+- A rating is refused if the requested speed and angle are over its limit, or else if the actual ones
+  are. The refusal names that pair, and the limit that the refused rating would give.
+- After a new rating, a move that's under way carries on from where it is, and slows for the rest of
+  its turn as much as that rating needs. A move that has ended doesn't start its settling over.
 - A turn through an angle that can't take the speed is accepted, and the fan slows down for it.
 - The fan changes speed by 2 m/s each second, and the table turns 10 degrees each second, the shorter
   way. A half turn goes clockwise. The table doesn't turn while the fan is changing speed.
@@ -34,7 +43,8 @@ None.
 - Air counts as moving from when a speed is requested until three seconds after the fan has stopped.
   Turning the table doesn't move it, and zeroing takes no time.
 - A recording is of the speed and angle that had been requested when it was asked for. Any change to
-  those, the zero or the blocked taps interrupts it, even while it's waiting for the tunnel to settle.
+  those, the zero, the blocked taps or the rating interrupts it, even while it's waiting for the tunnel
+  to settle.
 - A change that comes between a recording's last sample and its reply may interrupt it.
 - The scanner is told which taps are blocked, and doesn't have to detect them.
 - The scanner takes 100 samples a second. Recording in still air is allowed, and shows the drift.
