@@ -4,6 +4,7 @@
 import ./lab { Lab, Script }
 import ./motion { Setting, is_safe }
 import ./recording { Recording }
+import ./strength { Rating }
 import ./units { Time, turn_between }
 
 // The lab as a change left it, and whose command that was.
@@ -27,11 +28,20 @@ pub spec fn actual(run: [Entry], time: Time) -> Setting {
   actual(run[..run.size - 1], time)
 }
 
-// The model is within its limit at every moment, and no change makes the fan or the table jump.
+// The rating that was in force at the time.
+pub spec fn rating_at(run: [Entry], time: Time) -> Rating {
+  require run.size > 0
+
+  last = run[run.size - 1]
+  if run.size == 1 or time >= last.since { return last.lab.tunnel.rating() }
+  rating_at(run[..run.size - 1], time)
+}
+
+// The model is within its rating at every moment, and no change makes the fan or the table jump.
 pub proof fn is_never_overloaded(run: [Entry], time: Time) {
   require is_run(run), time < Int.max_value()
 
-  claim is_safe(actual(run, time))
+  claim is_safe(rating_at(run, time), actual(run, time))
   claim (actual(run, time + 1).speed - actual(run, time).speed).abs() <= 1
   claim turn_between(actual(run, time).angle, actual(run, time + 1).angle).abs() <= 1
 

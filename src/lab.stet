@@ -106,7 +106,8 @@ pub fn Lab.connect(edit self) -> Script {
 pub fn Lab.set_speed(edit self, script: Script, now: Time, speed: Speed) fails Refusal {
   spec is_refused = speed > 0 and (old self).is_barred(script)
   claim (fails :stopped) == is_refused
-  claim fails == (is_refused or speed > strength.speed_limit(old @tunnel.motion.target.angle))
+  spec limit = strength.speed_limit((old @tunnel).rating(), old @tunnel.motion.target.angle)
+  claim fails == (is_refused or speed > limit)
   claim if fails { identical(self, old self) }
 
   // A stop is never refused, and it's all that bars anyone.

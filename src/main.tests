@@ -444,7 +444,7 @@ test "a speed is refused as stopped just if another script has stopped the fan s
       reply = exchange(who.name, "{line}\n")
       if step is :speed(_, speed) and speed > 0 and barred.has(who) {
         expect reply == stopped
-      } else if wanted.speed > strength.speed_limit(wanted.angle) {
+      } else if wanted.speed > strength.speed_limit(30, wanted.angle) {
         expect reply.starts_with("refused overload ")
       } else {
         expect reply.starts_with("ok ")

@@ -42,7 +42,7 @@ pub fn Model.set_angle(edit self, now: Int, angle: Int) -> Text {
 }
 
 fn Model.request(edit self, now: Int, speed: Int, angle: Int) -> Text {
-  if speed > speed_limit(angle) { return "refused overload" }
+  if speed > speed_limit(30, angle) { return "refused overload" }
   if (speed, angle) != (@target.speed, @target.angle) {
     from = @at(now)
     if speed == 0 and (@target.speed > 0 or from.speed > 0) {
@@ -65,7 +65,7 @@ fn plan(from: Point, to: Point) -> List<Point> {
   }
 
   var path: List<Point> = [from], point = from
-  lowest = turn.map(angle => 100 * speed_limit(Point { ..from, angle }.shown_angle())).min()
+  lowest = turn.map(angle => 100 * speed_limit(30, Point { ..from, angle }.shown_angle())).min()
     else panic("a turn has a start")
   while point.speed > min(to.speed, lowest) {
     point.speed -= 2

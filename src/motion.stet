@@ -3,7 +3,7 @@
 //
 // A move has three legs: the fan slows to a speed that's safe for the whole turn, the table turns,
 // and the fan speeds up to what was asked for. Any of them may be empty. Then the air settles.
-import ./strength { speed_limit }
+import ./strength { Rating, default_rating, speed_limit }
 import ./units { Angle, Speed, Time, full_turn, top_speed, turn_between }
 
 const ms_per_speed_step = 50  // 2 m/s each second
@@ -12,7 +12,7 @@ const settling_ms = 3000
 
 pub data Setting { speed: Speed, angle: Angle }
 
-pub data Overload { setting: Setting }
+pub data Overload { setting: Setting, rating: Rating }
 
 // Just where the fan and the table are. The unit is what each covers in a millisecond, so a move
 // that's redirected between two steps of a Setting loses nothing.
@@ -37,33 +37,36 @@ fn nearest_angle(angle: FineAngle) -> Angle {
   (angle + ms_per_angle_step / 2) / ms_per_angle_step % full_turn
 }
 
-fn fine_limit(angle: FineAngle) -> FineSpeed {
-  speed_limit(nearest_angle(angle)) * ms_per_speed_step
+fn fine_limit(rating: Rating, angle: FineAngle) -> FineSpeed {
+  speed_limit(rating, nearest_angle(angle)) * ms_per_speed_step
 }
 
 // The clock can't get this far, and saying so shows that a move's times don't overflow.
 type StartTime = Time where it <= 1 << 60
 
 pub type Motion {
+  pub readonly rating: Rating = default_rating,  // the model's, which the whole move keeps within
   pub readonly started_at: StartTime,
   from: Position,
   turning_speed: FineSpeed,
   pub readonly target: Setting,
   pub readonly still_at: Time,  // when the air will have died down, if the target speed is zero
 }
-  claim @from.speed <= fine_limit(@from.angle) and is_safe(@target)
+  claim @from.speed <= fine_limit(@rating, @from.angle) and is_safe(@rating, @target)
   claim @turning_speed <= @from.speed and @turning_speed <= @target.position().speed
-  claim is_safe_to_turn(@from.angle, @target.position().angle, @turning_speed)
+  claim is_safe_to_turn(@rating, @from.angle, @target.position().angle, @turning_speed)
   claim if @target.speed == 0 and @from.speed > 0 {
     @still_at >= @started_at + @from.speed + settling_ms
   }
 
   claim if @target.speed == 0 { @still_at <= @started_at + @from.speed + settling_ms }
 
-pub spec fn is_safe(setting: Setting) -> Bool { setting.speed <= speed_limit(setting.angle) }
+pub spec fn is_safe(rating: Rating, setting: Setting) -> Bool {
+  setting.speed <= speed_limit(rating, setting.angle)
+}
 
-spec fn is_safe_to_turn(from: FineAngle, to: FineAngle, speed: FineSpeed) -> Bool {
-  every ms in 0..=fine_turn(from, to).abs() { speed <= fine_limit(turned(from, to, ms)) }
+spec fn is_safe_to_turn(rating: Rating, from: FineAngle, to: FineAngle, speed: FineSpeed) -> Bool {
+  every ms in 0..=fine_turn(from, to).abs() { speed <= fine_limit(rating, turned(from, to, ms)) }
 }
 
 pub fn Motion.at_rest() -> Motion {
@@ -74,7 +77,7 @@ pub fn Motion.at_rest() -> Motion {
 // Where the fan and the table really are, in the steps that scripts see.
 pub fn Motion.at(self, now: Time) -> Setting {
   // The model isn't overloaded at any moment.
-  claim is_safe(result)
+  claim is_safe(@rating, result)
 
   // Once it counts as settled, it has been just as requested for three seconds.
   claim if now >= @settled_at() - 3000 { result == @target }
@@ -86,7 +89,7 @@ pub fn Motion.at(self, now: Time) -> Setting {
 }
 
 fn Motion.position_at(self, now: Time) -> Position {
-  claim result.speed <= fine_limit(result.angle)
+  claim result.speed <= fine_limit(@rating, result.angle)
 
   to = @target.position()
   if now <= @started_at { return @from }
@@ -139,24 +142,26 @@ pub fn Motion.is_air_still(self, now: Time) -> Bool {
 pub fn Motion.redirected(self, now: Time, target: Setting) -> Motion fails Overload {
   require now >= @started_at
 
-  claim fails == not is_safe(target)
-  claim if succeeds { result.target == target }
+  claim fails == not is_safe(@rating, target)
+  claim if succeeds { result.target == target and result.rating == @rating }
   claim if succeeds {
     if target == @target { result == self } else { result.takes_over(self, now) }
   }
 
-  if target.speed > speed_limit(target.angle) { fail Overload { setting: target } }
+  if target.speed > speed_limit(@rating, target.angle) {
+    fail Overload { setting: target, rating: @rating }
+  }
 
   // Asking for the same again doesn't start the settling over.
   if target == @target { return self }
 
   from = @position_at(now)
   to = target.position()
-  turning_speed = min(min(from.speed, to.speed), lowest_limit(from.angle, to.angle))
+  turning_speed = min(min(from.speed, to.speed), lowest_limit(@rating, from.angle, to.angle))
 
   // Turning the table doesn't stir the air.
   still_at = if @target.speed == 0 { @still_at } else { now + from.speed + settling_ms }
-  Motion { started_at: now, from, turning_speed, target, still_at }
+  Motion { rating: @rating, started_at: now, from, turning_speed, target, still_at }
 }
 
 // This move starts now, from just where the earlier one has got to.
@@ -180,21 +185,23 @@ pub spec fn Motion.takes_over(self, earlier: Motion, now: Time) -> Bool {
     and keeps_slowing
 }
 
-fn lowest_limit(from: FineAngle, to: FineAngle) -> FineSpeed {
-  claim is_safe_to_turn(from, to, result)
+fn lowest_limit(rating: Rating, from: FineAngle, to: FineAngle) -> FineSpeed {
+  claim is_safe_to_turn(rating, from, to, result)
 
   // The fan isn't slowed more than it has to be.
-  claim any ms in 0..=fine_turn(from, to).abs() { result == fine_limit(turned(from, to, ms)) }
+  claim any ms in 0..=fine_turn(from, to).abs() {
+    result == fine_limit(rating, turned(from, to, ms))
+  }
 
   var lowest: FineSpeed = fine_top_speed
   for ms in 0..fine_turn(from, to).abs() + 1 {
     invariant if ms == 0 {
       lowest == fine_top_speed
     } else {
-      any done in 0..ms { lowest == fine_limit(turned(from, to, done)) }
+      any done in 0..ms { lowest == fine_limit(rating, turned(from, to, done)) }
     }
 
-    lowest = min(lowest, fine_limit(turned(from, to, ms)))
+    lowest = min(lowest, fine_limit(rating, turned(from, to, ms)))
   }
 
   lowest

@@ -54,7 +54,7 @@ test "the air is still three seconds after the fan stops, even if the table then
 test "no run of requests puts more than 30 N on the model" (requests: List<(Setting, u16)>) {
   var motion = Motion.at_rest(), now = 0
   for (target, pause_ms) in requests.first_items(5) {
-    if target.speed <= speed_limit(target.angle) { motion = motion.redirected(now, target) }
+    if target.speed <= speed_limit(30, target.angle) { motion = motion.redirected(now, target) }
     for time in now..now + pause_ms by 500 {
       actual = motion.at(time)
       expect pattern.true_loads(actual.speed, actual.angle).force_newtons() <= 30.0
@@ -99,5 +99,5 @@ test "a move loses none of its way, however often it's redirected" (
 }
 
 fn within_limit(setting: Setting) -> Setting {
-  Setting { ..setting, speed: min(setting.speed, speed_limit(setting.angle)) }
+  Setting { ..setting, speed: min(setting.speed, speed_limit(30, setting.angle)) }
 }

@@ -1,7 +1,7 @@
 // What a sweep was asked to record.
 import ./motion { Setting, is_safe }
 import ./recording { Seconds }
-import ./strength
+import ./strength { Rating }
 import ./units { Angle, Speed, full_turn }
 
 const max_directions = 360
@@ -41,23 +41,24 @@ pub fn Plan.setting(self, index: Int) -> Setting {
   Setting { speed: @speed, angle: (@from + index * @step) % full_turn }
 }
 
-pub fn Plan.first_overload(self) -> Setting? {
-  claim (result is none) == @is_safe_before(@directions)
+pub fn Plan.first_overload(self, rating: Rating) -> Setting? {
+  claim (result is none) == @is_safe_before(rating, @directions)
   claim if result is some(setting) {
-    not is_safe(setting)
-      and any index in 0..@directions { @setting(index) == setting and @is_safe_before(index) }
+    not is_safe(rating, setting) and any index in 0..@directions {
+      @setting(index) == setting and @is_safe_before(rating, index)
+    }
   }
 
   for index in 0..@directions {
     setting = @setting(index)
-    if setting.speed > strength.speed_limit(setting.angle) { return setting }
+    if setting.speed > strength.speed_limit(rating, setting.angle) { return setting }
   }
 
   none
 }
 
-pub spec fn Plan.is_safe_before(self, end: Int) -> Bool {
-  every index in 0..min(end, @directions) { is_safe(@setting(index)) }
+pub spec fn Plan.is_safe_before(self, rating: Rating, end: Int) -> Bool {
+  every index in 0..min(end, @directions) { is_safe(rating, @setting(index)) }
 }
 
 pub proof fn repeats_no_direction(plan: Plan, earlier: Int, later: Int) {
@@ -66,8 +67,8 @@ pub proof fn repeats_no_direction(plan: Plan, earlier: Int, later: Int) {
   claim plan.setting(earlier).angle != plan.setting(later).angle
 }
 
-pub proof fn is_safe_at(plan: Plan, index: Int) {
-  require plan.is_safe_before(plan.directions), 0 <= index < plan.directions
+pub proof fn is_safe_at(plan: Plan, rating: Rating, index: Int) {
+  require plan.is_safe_before(rating, plan.directions), 0 <= index < plan.directions
 
-  claim is_safe(plan.setting(index))
+  claim is_safe(rating, plan.setting(index))
 }

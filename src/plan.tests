@@ -44,7 +44,7 @@ test "the directions are those that a walk around the compass finds" (
 
 fn overloaded_angle(speed: Speed, from: Angle, to: Angle, step: Angle) -> Angle? {
   plan = Plan.between(speed, from, to, step, 5) else panic("that's a plan")
-  plan.first_overload()?.angle
+  plan.first_overload(30)?.angle
 }
 
 test "only a plan's own directions can overload it, and the first of them is named" {

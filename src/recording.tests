@@ -162,7 +162,7 @@ fn expect_plain_report(state: Tunnel, blocks: [Tap], seconds: Seconds) {
 // This goes by what the scanner finds, and not by `true_loads`, which the limits come from.
 test "a recording at the speed limit finds 30 N at most, give or take its gusts" {
   angle = each(0..36) * 100
-  limit = strength.speed_limit(angle)
+  limit = strength.speed_limit(30, angle)
   force = record(running_at(limit, angle), 0, 10).loads.force_newtons()
   expect force < 30.1
   if limit < units.top_speed { expect force > 29.6 }

@@ -1,7 +1,7 @@
 // The wording of replies. Each is one line: `ok` and some fields, or else a code and a reason.
 import ./command { ParseError }
 import ./figures
-import ./motion { Setting }
+import ./motion { Overload, Setting }
 import ./recording { Report }
 import ./strength
 import ./sweep { Sweep }
@@ -20,8 +20,9 @@ pub fn parse_error(error: ParseError) -> Text {
 pub fn refusal(reason: Refusal) -> Text {
   match reason {
     :stopped => "refused stopped another script stopped the fan, so connect again to start it"
-    :overload(Setting { speed, angle }) => "refused overload {Tenths.units(speed)} m/s is over the "
-      + "limit of {Tenths.units(strength.speed_limit(angle))} m/s at {Tenths.units(angle)} degrees"
+    :overload(Overload { setting: Setting { speed, angle }, rating }) =>
+      "refused overload {Tenths.units(speed)} m/s is over the limit of "
+        + "{Tenths.units(strength.speed_limit(rating, angle))} m/s at {Tenths.units(angle)} degrees"
     :air_moving => "refused air_moving set the speed to 0 and wait before zeroing"
     :not_zeroed => "refused not_zeroed the sensors haven't been zeroed"
     :zero_expired => "refused zero_expired the zero would be too old by the end of the recording"
@@ -115,8 +116,8 @@ pub fn tap_description(tap: Tap) -> Text {
   "ok {fields.join(" ")}"
 }
 
-pub fn limit(angle: Angle) -> Text {
-  "ok angle={Tenths.units(angle)} limit={Tenths.units(strength.speed_limit(angle))}"
+pub fn limit(state: Tunnel, angle: Angle) -> Text {
+  "ok angle={Tenths.units(angle)} limit={Tenths.units(strength.speed_limit(state.rating(), angle))}"
 }
 
 fn setting_fields(setting: Setting) -> Text {

@@ -1,5 +1,5 @@
 // One sweep of the compass, a step at a time. Each step is given the time, and none waits.
-import ./motion { Setting, is_safe }
+import ./motion { Overload, Setting, is_safe }
 import ./plan { Plan }
 import ./recording { Recording, Report, Seconds }
 import ./tower { tap_count }
@@ -34,7 +34,7 @@ pub type Sweep {
   }
 
   // So nothing but another script can keep it from finishing.
-  claim @plan.is_safe_before(@plan.directions) and not has_isolated_tap(@tunnel)
+  claim @plan.is_safe_before(@tunnel.rating(), @plan.directions) and not has_isolated_tap(@tunnel)
 
   // A result never changes.
   claim every method {
@@ -46,7 +46,7 @@ spec fn has_isolated_tap(state: Tunnel) -> Bool {
 }
 
 pub fn Sweep.start(number: Int, plan: Plan, take state: Tunnel, now: Time) -> Sweep fails Refusal {
-  spec is_plan_safe = plan.is_safe_before(plan.directions)
+  spec is_plan_safe = plan.is_safe_before((old state).rating(), plan.directions)
   claim fails == (not is_plan_safe or has_isolated_tap(old state))
   claim (fails :overload(_)) == not is_plan_safe
   claim if succeeds {
@@ -56,7 +56,11 @@ pub fn Sweep.start(number: Int, plan: Plan, take state: Tunnel, now: Time) -> Sw
       and result.pending is none
   }
 
-  if plan.first_overload() is some(setting) { fail Refusal.overload(setting) }
+  rating = state.rating()
+  if plan.first_overload(rating) is some(setting) {
+    fail Refusal.overload(Overload { setting, rating })
+  }
+
   if recording.first_isolated_tap(state.blocked) is some(tap) { fail Refusal.isolated_tap(tap) }
   state.set_speed(now, 0)
   Sweep { number, plan, tunnel: state }
@@ -84,6 +88,7 @@ pub fn Sweep.advance(edit self, now: Time, report: Report?) fails Refusal {
   // No step is refused, and each keeps the rules for any change.
   claim succeeds and (old @tunnel).may_become(@tunnel, now)
   claim @state is :running | :done and @tunnel.blocked == old @tunnel.blocked
+  claim @tunnel.rating() == (old @tunnel).rating()
 
   // A zero is always followed by a recording, so a sweep takes at most two steps for each
   // direction.
@@ -117,7 +122,7 @@ pub fn Sweep.advance(edit self, now: Time, report: Report?) fails Refusal {
     @state = :done
     @pending = none
   } else {
-    proof plan.is_safe_at(@plan, @reports.size)
+    proof plan.is_safe_at(@plan, @tunnel.rating(), @reports.size)
     @pending = schedule_direction(@tunnel, now, @plan.setting(@reports.size), @plan.seconds)
   }
 
@@ -133,7 +138,9 @@ pub fn Sweep.end_early(edit self, reason: State) {
 // Tries the move on a copy of the tunnel. Returns none if the zero wouldn't last.
 fn schedule_direction(state: Tunnel, now: Time, setting: Setting, seconds: Seconds) -> Recording?
     fails Refusal {
-  proved require is_safe(setting), state.zero is not none, not has_isolated_tap(state)
+  proved require is_safe(state.rating(), setting),
+    state.zero is not none,
+    not has_isolated_tap(state)
 
   claim succeeds and (result is none) == outlasts_zero(state, now, setting, seconds)
   claim if succeeds and state.zero is some(zero) and zero.taken_at == now { result is not none }

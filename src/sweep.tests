@@ -1,6 +1,5 @@
 // These take each step at an exact millisecond, which a scene in main.tests can't.
 import ./model { Model }
-import ./motion
 import ./recording { Seconds }
 import ./reply
 import ./strength
@@ -91,8 +90,9 @@ test "a sweep agrees with a plain model, however it finds the tunnel" (
   angles = List.filled_by(min(steps, 3599 / step) + 1, index => (from + index * step) % 3600)
   plan = plan_of(speed, from, angles[angles.size - 1], step, seconds)
   now = Int(earlier.ms)
-  if angles.first_where(angle => speed > strength.speed_limit(angle)) is some(angle) {
-    expect Sweep.start(1, plan, state, now) fails Refusal.overload(motion.Setting { speed, angle })
+  if angles.first_where(angle => speed > strength.speed_limit(30, angle)) is some(angle) {
+    overload = Overload { setting: Setting { speed, angle }, rating: 30 }
+    expect Sweep.start(1, plan, state, now) fails Refusal.overload(overload)
     return
   }
 

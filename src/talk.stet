@@ -96,7 +96,7 @@ fn run(edit connection: Connection, clock: TunnelClock, script: Script, request:
 
   match request {
     :describe_tap(tap) => reply.tap_description(tap)
-    :show_limit(angle) => reply.limit(angle)
+    :show_limit(angle) => shared_state.read(Shared, state => reply.limit(state.tunnel, angle))
     :status => shared_state.read(Shared, state => reply.status(state.tunnel, clock.now()))
     :set_speed(speed) => {
       if speed == 0 { admit_new_connections() }

@@ -1,7 +1,7 @@
 // The one tunnel that all connections share, and its rules. Each is given the time, and none waits.
-import ./motion { Motion, Setting }
+import ./motion { Motion, Overload, Setting }
 import ./scanner { Scanner, Zero }
-import ./strength
+import ./strength { Rating }
 import ./tower { Tap, tap_count }
 import ./units { Angle, Speed, Time }
 
@@ -9,7 +9,7 @@ pub const zero_lifetime_ms = 10 * 60 * 1000
 
 pub type Refusal =
   | stopped
-  | overload(Setting)
+  | overload(Overload)
   | air_moving
   | not_zeroed
   | zero_expired
@@ -33,6 +33,8 @@ pub fn Tunnel.new(seed: Int) -> Tunnel {
   Tunnel { motion: Motion.at_rest(), scanner: Scanner { seed } }
 }
 
+pub fn Tunnel.rating(self) -> Rating { @motion.rating }
+
 pub spec fn Tunnel.is_fresh(self) -> Bool { @motion == Motion.at_rest() and @zero is none }
 
 // What any change that's made at `now` may do, whichever command makes it.
@@ -49,7 +51,7 @@ pub spec fn Tunnel.may_become(self, after: Tunnel, now: Time) -> Bool {
 }
 
 pub fn Tunnel.set_speed(edit self, now: Time, speed: Speed) fails Refusal {
-  claim fails == (speed > strength.speed_limit(old @motion.target.angle))
+  claim fails == (speed > strength.speed_limit((old self).rating(), old @motion.target.angle))
   claim if fails { identical(self, old self) }
   claim if succeeds {
     @motion.target == Setting { speed, angle: old @motion.target.angle }
@@ -61,7 +63,7 @@ pub fn Tunnel.set_speed(edit self, now: Time, speed: Speed) fails Refusal {
 }
 
 pub fn Tunnel.set_angle(edit self, now: Time, angle: Angle) fails Refusal {
-  claim fails == (old @motion.target.speed > strength.speed_limit(angle))
+  claim fails == (old @motion.target.speed > strength.speed_limit((old self).rating(), angle))
   claim if fails { identical(self, old self) }
   claim if succeeds {
     @motion.target == Setting { speed: old @motion.target.speed, angle }
@@ -72,16 +74,18 @@ pub fn Tunnel.set_angle(edit self, now: Time, angle: Angle) fails Refusal {
   @request(now, Setting { ..@motion.target, angle })
 }
 
-// The zero and the taps are left alone, and a new target's move starts from where the old move had
-// got to. The same target again changes nothing, so it doesn't interrupt a recording.
+// The zero, the taps and the rating are left alone, and a new target's move starts from where the
+// old move had got to. The same target again changes nothing, so it doesn't interrupt a recording.
 pub spec fn Tunnel.has_only_moved(self, before: Tunnel, now: Time) -> Bool {
   if @motion.target == before.motion.target { return self == before }
-  self == Tunnel { ..before, motion: @motion } and @motion.takes_over(before.motion, now)
+  self == Tunnel { ..before, motion: @motion }
+    and @rating() == before.rating()
+    and @motion.takes_over(before.motion, now)
 }
 
 // Asks for a speed and an angle together, so that only that pair has to be safe.
 pub fn Tunnel.request(edit self, now: Time, target: Setting) fails Refusal {
-  @motion = @motion.redirected(now, target) catch _ { fail Refusal.overload(target) }
+  @motion = @motion.redirected(now, target) catch overload { fail Refusal.overload(overload) }
 }
 
 pub fn Tunnel.take_zero(edit self, now: Time) fails Refusal {
