@@ -156,12 +156,41 @@ pub fn Motion.redirected(self, now: Time, target: Setting) -> Motion fails Overl
   if target == @target { return self }
 
   from = @position_at(now)
-  to = target.position()
-  turning_speed = min(min(from.speed, to.speed), lowest_limit(@rating, from.angle, to.angle))
+  turning_speed = fastest_turn(@rating, from, target.position())
 
   // Turning the table doesn't stir the air.
   still_at = if @target.speed == 0 { @still_at } else { now + from.speed + settling_ms }
   Motion { rating: @rating, started_at: now, from, turning_speed, target, still_at }
+}
+
+// The rest of this move, within another rating. That may change how far the fan slows for the turn.
+pub fn Motion.rerated(self, now: Time, rating: Rating) -> Motion fails Overload {
+  require now >= @started_at
+
+  // It's only refused if it's too late for a slower turn to help.
+  claim fails == not (is_safe(rating, @target) and is_safe(rating, @at(now)))
+  claim if succeeds { result.rating == rating and result.target == @target }
+  claim if succeeds { result.takes_over(self, now) or result.stays_put(self, now) }
+
+  // Once a move has ended, a rating doesn't start the settling over.
+  claim if succeeds and now >= @settled_at() - 3000 { result.settled_at() == @settled_at() }
+
+  for setting in [@target, @at(now)] {
+    if setting.speed > speed_limit(rating, setting.angle) { fail Overload { setting, rating } }
+  }
+
+  from = @position_at(now)
+  turning_speed = fastest_turn(rating, from, @target.position())
+  Motion { ..self, rating, started_at: min(now, @arrives_at()), from, turning_speed }
+}
+
+// The earlier move has ended, and this one is just the rest that has followed it.
+pub spec fn Motion.stays_put(self, earlier: Motion, now: Time) -> Bool {
+  @started_at == earlier.arrives_at()
+    and @started_at <= now
+    and @from == @target.position()
+    and @turning_speed == @from.speed
+    and (@target, @still_at) == (earlier.target, earlier.still_at)
 }
 
 // This move starts now, from just where the earlier one has got to.
@@ -183,6 +212,10 @@ pub spec fn Motion.takes_over(self, earlier: Motion, now: Time) -> Bool {
     and @position_at(now) == earlier.position_at(now)
     and lets_air_die_down
     and keeps_slowing
+}
+
+fn fastest_turn(rating: Rating, from: Position, to: Position) -> FineSpeed {
+  min(min(from.speed, to.speed), lowest_limit(rating, from.angle, to.angle))
 }
 
 fn lowest_limit(rating: Rating, from: FineAngle, to: FineAngle) -> FineSpeed {

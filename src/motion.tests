@@ -50,6 +50,72 @@ test "the air is still three seconds after the fan stops, even if the table then
   expect motion.is_air_still(later + 8000)
 }
 
+test "a rating is refused while the requested or the actual speed is over its limit" {
+  expect settled_on(200, 0).rerated(each(0, later), 15) fails Overload {
+    setting: Setting { speed: 200, angle: 0 },
+    rating: 15,
+  }
+
+  slowing = settled_on(200, 0).redirected(later, Setting { speed: 0, angle: 0 })
+  expect slowing.rerated(later + 2099, 15) fails Overload {
+    setting: Setting { speed: 159, angle: 0 },
+    rating: 15,
+  }
+
+  expect slowing.rerated(later + 2100, 15).still_at == slowing.still_at
+}
+
+test "a lower rating halts a turn until the fan has slowed for the angles that are left" {
+  turning = settled_on(200, 900).redirected(later, Setting { speed: 200, angle: 2700 })
+  motion = turning.rerated(later + 1000, 15)
+  slowed = later + 1000 + (200 - 158) * 50
+  expect motion.at(slowed) == Setting { speed: 158, angle: 1000 }
+  expect motion.at(slowed + 8000) == Setting { speed: 158, angle: 1800 }
+  expect motion.at(2 * later) == Setting { speed: 200, angle: 2700 }
+
+  // It's too late in the middle of the turn, and there's no need near its end.
+  expect turning.rerated(later + 9000, 15) fails Overload { .. }
+  expect turning.rerated(later + 17_000, 15).settled_at() == turning.settled_at()
+}
+
+test "after a higher rating, the fan slows no further than that needs" {
+  slowing = settled_on(300, 900).redirected(later, Setting { speed: 300, angle: 2700 })
+  expect slowing.rerated(later + 1000, 60).at(later + 10_000) == Setting { speed: 280, angle: 1800 }
+}
+
+test "a rating leaves the settling alone once a move has ended" {
+  motion = settled_on(100, 0)
+  expect motion.rerated(each(5000, 6000, later), each(15, 60)).settled_at() == 8000
+}
+
+type Request = move(Setting) | rate(Rating)
+
+// Drawn ratings seldom come during a fast turn, so this begins with one.
+test "no run of requests and ratings puts more than the rating on the model" (
+  requests: List<(Request, u8)>,
+) {
+  var motion = settled_on(200, 900).redirected(later, Setting { speed: 200, angle: 2700 })
+  var rating = 30, now = later
+  for (request, ticks) in requests.first_items(8) {
+    {
+      match request {
+        :move(target) => motion = motion.redirected(now, target)
+        :rate(wanted) => {
+          motion = motion.rerated(now, wanted)
+          rating = wanted
+        }
+      }
+    } catch _ {}  // A refusal leaves the move and the rating as they were.
+
+    for time in now..now + 50_000 by 500 {
+      actual = motion.at(time)
+      expect pattern.true_loads(actual.speed, actual.angle).force_newtons() <= F64(rating)
+    }
+
+    now += 100 * Int(ticks)
+  }
+}
+
 // This goes by the pattern's own force, and not by the table of limits that the claims use.
 test "no run of requests puts more than 30 N on the model" (requests: List<(Setting, u16)>) {
   var motion = Motion.at_rest(), now = 0

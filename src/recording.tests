@@ -110,6 +110,19 @@ test "blocking a tap interrupts a recording, even if it's undone" {
   expect recording.finish(state, 25_000) fails :interrupted
 }
 
+test "a new rating interrupts a recording, even if it's undone" {
+  var state = running_at(100, 0)
+  state.set_rating(19_000, 40)
+  recording = schedule(state, 20_000, 5)
+  state.set_rating(21_000, 40)
+  expect state.set_rating(21_000, 1) fails :overload(_)
+  expect recording.finish(state, 25_000).setting.speed == 100
+
+  state.set_rating(21_000, 15)
+  state.set_rating(21_000, 40)
+  expect recording.finish(state, 25_000) fails :interrupted
+}
+
 // This works the report out again from the scanner's traces, by plain sums.
 test "a report is the sum of every tap's whole trace, however many are blocked" (
   blocks: List<Tap>,

@@ -1,5 +1,5 @@
 // The one tunnel that all connections share, and its rules. Each is given the time, and none waits.
-import ./motion { Motion, Overload, Setting }
+import ./motion { Motion, Overload, Setting, is_safe }
 import ./scanner { Scanner, Zero }
 import ./strength { Rating }
 import ./tower { Tap, tap_count }
@@ -25,8 +25,8 @@ pub type Tunnel {
   pub readonly blocked: [Bool; tap_count] = [false; tap_count],
 
   // A recording is interrupted if the tunnel differs from when it was asked for. Moves and zeros
-  // carry their times, and this count shows a tap that was blocked and then cleared.
-  tap_changes: Int = 0,
+  // carry their times, and this count shows a tap or a rating that was changed and then put back.
+  model_changes: Int = 0,
 }
 
 pub fn Tunnel.new(seed: Int) -> Tunnel {
@@ -40,14 +40,16 @@ pub spec fn Tunnel.is_fresh(self) -> Bool { @motion == Motion.at_rest() and @zer
 // What any change that's made at `now` may do, whichever command makes it.
 pub spec fn Tunnel.may_become(self, after: Tunnel, now: Time) -> Bool {
   is_same_move = after.motion == @motion
-  is_new_move = after.motion.takes_over(@motion, now)
+  is_new_move = after.motion.takes_over(@motion, now) or after.motion.stays_put(@motion, now)
   is_same_zero = after.zero == @zero
   is_new_zero = @motion.is_air_still(now) and after.zero is some(zero) and zero.taken_at == now
-  are_same_taps = after.blocked == @blocked and after.tap_changes == @tap_changes
+  is_same_model = after.blocked == @blocked
+    and after.rating() == @rating()
+    and after.model_changes == @model_changes
   after.scanner == @scanner
     and (is_same_move or is_new_move)
     and (is_same_zero or is_new_zero)
-    and (are_same_taps or after.tap_changes > @tap_changes)
+    and (is_same_model or after.model_changes > @model_changes)
 }
 
 pub fn Tunnel.set_speed(edit self, now: Time, speed: Speed) fails Refusal {
@@ -88,6 +90,24 @@ pub fn Tunnel.request(edit self, now: Time, target: Setting) fails Refusal {
   @motion = @motion.redirected(now, target) catch overload { fail Refusal.overload(overload) }
 }
 
+// A rating that the wind is already too strong for is refused, since the model would be overloaded.
+pub fn Tunnel.set_rating(edit self, now: Time, rating: Rating) fails Refusal {
+  spec before = old @motion
+  claim fails == not (is_safe(rating, before.target) and is_safe(rating, before.at(now)))
+  claim if fails or rating == before.rating { identical(self, old self) }
+  claim if succeeds { @rating() == rating }
+
+  // The request, the zero and the taps are left alone, and a real change is counted.
+  claim @motion.target == before.target
+  claim self == Tunnel { ..old self, motion: @motion, model_changes: @model_changes }
+  claim @model_changes == old @model_changes + if @rating() == before.rating { 0 } else { 1 }
+  claim (old self).may_become(self, now)
+
+  if rating == @rating() { return }
+  @motion = @motion.rerated(now, rating) catch overload { fail Refusal.overload(overload) }
+  @model_changes += 1
+}
+
 pub fn Tunnel.take_zero(edit self, now: Time) fails Refusal {
   claim fails == not (old @motion).is_air_still(now)
   claim if fails { identical(self, old self) }
@@ -108,10 +128,10 @@ pub fn Tunnel.set_blocked(edit self, tap: Tap, is_blocked: Bool) {
   }
 
   // Nothing else changes, except that a real change is counted.
-  claim self == Tunnel { ..old self, blocked: @blocked, tap_changes: @tap_changes }
-  claim @tap_changes == old @tap_changes + if (old @blocked)[tap] == is_blocked { 0 } else { 1 }
+  claim self == Tunnel { ..old self, blocked: @blocked, model_changes: @model_changes }
+  claim @model_changes == old @model_changes + if (old @blocked)[tap] == is_blocked { 0 } else { 1 }
 
   if @blocked[tap] == is_blocked { return }
   @blocked[tap] = is_blocked
-  @tap_changes += 1
+  @model_changes += 1
 }
