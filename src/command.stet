@@ -1,6 +1,7 @@
 // Reads a line as a command. Every number's range is checked here.
 import ./plan { Plan }
 import ./recording { Seconds }
+import ./strength { Rating }
 import ./tower { Tap }
 import ./units { Angle, Speed, Tenths }
 
@@ -9,6 +10,8 @@ const default_seconds = 5
 pub type Command =
   | describe_tap(Tap)
   | show_limit(Angle)
+  | show_rating
+  | set_rating(Rating)
   | status
   | set_speed(Speed)
   | set_angle(Angle)
@@ -29,6 +32,11 @@ pub fn parse(line: [u8]) -> Command {
   match verb {
     "tap" => :describe_tap(parse_tap(arguments))
     "limit" => :show_limit(parse_angle(arguments))
+    "rating" => if arguments.is_empty() {
+      :show_rating
+    } else {
+      :set_rating(parse_rating(arguments))
+    }
     "status" => without_arguments(:status, arguments)
     "speed" => :set_speed(parse_speed(arguments))
     "angle" => :set_angle(parse_angle(arguments))
@@ -74,6 +82,14 @@ fn parse_seconds(arguments: [Str]) -> Seconds {
   }
 
   fail ParseError.bad_argument("give a whole number of seconds from 1 to 300")
+}
+
+fn parse_rating(arguments: [Str]) -> Rating {
+  if arguments is [word] and word.to_int() is some(number) and Rating.of(number) is some(rating) {
+    return rating
+  }
+
+  fail ParseError.bad_argument("give a whole number of newtons from 1 to 60")
 }
 
 fn parse_plan(arguments: [Str]) -> Plan {

@@ -25,6 +25,15 @@ test "a speed or a length is refused outside its range" {
   expect parse(line) fails :bad_argument(_)
 }
 
+test "a rating is a whole number from 1 to 60, written as a recording's seconds are" {
+  expect parse("rating") == :show_rating
+  expect (parse("rating 1"), parse("rating 60")) == (Command.set_rating(1), Command.set_rating(60))
+  word = each("15", "015", "+15")
+  expect parse("rating {word}") == :set_rating(15) and parse("record {word}") == :record(15)
+  wrong = each("0", "61", "-1", "15.0", "1e1", "15 15", "15N", "99999999999999999999")
+  expect parse("rating {wrong}") fails :bad_argument(_)
+}
+
 test "a sweep's numbers are written as for speed, angle and record" {
   expect Plan.between(205, 3400, 450, 225, 5).map(plan => Command.sweep(plan))
     == parse("sweep 20.5 340 45.0 22.5")

@@ -222,7 +222,7 @@ test "every kind of change interrupts a recording, even in its last second" with
     expect ask("zero").starts_with("ok ")
     close("script")
     expect write_bytes("recorder", "record 300\n", each(1s, 299s)).bytes() == ""
-    expect ask(each("speed 0.1", "angle 0.1", "zero", "block N1A", "unblock N5B"))
+    expect ask(each("speed 0.1", "angle 0.1", "zero", "block N1A", "unblock N5B", "rating 29"))
       .starts_with("ok ")
     expect write_bytes("recorder", "", 10ms).bytes().starts_with("refused interrupted ")
   })
@@ -526,7 +526,7 @@ test "a sweep sends the earlier replies first, and holds back the later lines" w
 // This sweep slows the fan for 5 s, waits 3 s for still air, and has settled by 21 s.
 test "a stop or a change ends a sweep at once, at any stage, and the tunnel stays so"
     with scenarios {
-  line = each("speed 0", "speed 0.1", "angle 0.1", "block N1A", "unblock N5B")
+  line = each("speed 0", "speed 0.1", "angle 0.1", "block N1A", "unblock N5B", "rating 29")
   delay = each(1s, 7s, 12s, 20s, 23s, 27s)
   with_server(() => {
     for earlier in ["speed 10", "wait"] { expect ask(earlier).starts_with("ok ") }
@@ -738,5 +738,117 @@ test "a sweep interrupts a recording, and waits for still air to take a zero of 
     wait(1s)
     expect exchange("recorder", "summary\n").ends_with(" zeros=1")
     expect number_in(exchange("recorder", "status\n"), "zero_expires_in") > 599.0
+  })
+}
+
+test "there's one rating for all scripts, and the limits go by it" with scenarios {
+  with_server(() => {
+    connect(["a", "script"])
+    expect exchange("a", "rating\n") == "ok rating_n=30"
+    expect exchange("a", "limit 0\n") == "ok angle=0.0 limit=22.3"
+    expect exchange("a", "rating 15\n") == "ok rating_n=15"
+    close("a")
+    expect ask("rating") == "ok rating_n=15"
+    expect ask("limit 0") == "ok angle=0.0 limit=15.8"
+    expect ask("limit 45") == "ok angle=45.0 limit=18.1"
+    expect ask("limit 90") == "ok angle=90.0 limit=22.3"
+  })
+}
+
+test "a speed goes by the rating" with scenarios {
+  with_server(() => {
+    expect ask("rating 15") == "ok rating_n=15"
+    expect ask("speed 15.9")
+      == "refused overload 15.9 m/s is over the limit of 15.8 m/s at 0.0 degrees"
+    expect ask("speed 15.8") == "ok speed=15.8 angle=0.0 settles_in=10.9"
+  })
+}
+
+test "an angle goes by the rating, and so does the turn to it" with scenarios {
+  with_server(() => {
+    for line in ["rating 15", "angle 90", "wait", "speed 20", "wait"] {
+      expect ask(line).starts_with("ok ")
+    }
+
+    expect ask("angle 45")
+      == "refused overload 20.0 m/s is over the limit of 18.1 m/s at 45.0 degrees"
+    expect ask("angle 270") == "ok speed=20.0 angle=270.0 settles_in=25.2"
+  })
+}
+
+test "a sweep goes by the rating, and its results outlast that" with scenarios {
+  with_server(() => {
+    expect ask("rating 15") == "ok rating_n=15"
+    expect ask("sweep 20 90 180 10")
+      == "refused overload 20.0 m/s is over the limit of 19.1 m/s at 120.0 degrees"
+    light = ask("sweep 15 0 90 45")
+    expect light.contains(" state=done ") and light.contains(" recorded=3 ")
+    expect 13.4 < number_in(light, "force_n") < 13.6 and light.contains(" force_angle=0.0 ")
+
+    for line in ["wait", "rating 40"] { expect ask(line).starts_with("ok ") }
+    expect ask("summary 1") == light
+    heavy = ask("sweep 25 0 90 45")
+    expect heavy.contains(" state=done ") and 37.3 < number_in(heavy, "force_n") < 37.7
+  })
+}
+
+test "only a new rating interrupts a recording, and the zero is kept" with scenarios {
+  with_server(() => {
+    for line in ["zero", "speed 20", "wait"] { expect exchange("a", "{line}\n").starts_with("ok ") }
+    expect replies_within(30s, "a", "record 60\n") == []
+    for line in ["rating", "rating 30"] { expect ask(line) == "ok rating_n=30" }
+    expect exchange("a", "").starts_with("ok speed=20.0 angle=0.0 force_n=")
+
+    expect replies_within(10s, "a", "record 60\n") == []
+    expect ask("rating 40") == "ok rating_n=40"
+    expect replies_within(10ms, "a", "") == [interrupted]
+    expect ask("status").contains(" target_speed=20.0 target_angle=0.0 settles_in=0.0 ")
+    expect exchange("a", "record\n").starts_with("ok speed=20.0 angle=0.0 force_n=")
+  })
+}
+
+test "only a new rating interrupts a sweep" with scenarios {
+  with_server(() => {
+    expect replies_within(100s, "a", "sweep 20 0 90 10 60\n") == []
+    for line in ["rating", "rating 30"] { expect ask(line) == "ok rating_n=30" }
+    expect ask("rating 15").starts_with("refused overload ")
+    expect ask("summary").contains(" state=running ")
+
+    expect ask("rating 40") == "ok rating_n=40"
+    expect replies_within(10ms, "a", "") == [interrupted]
+    summary = ask("summary")
+    expect summary.contains(" state=interrupted ")
+      and summary.contains(" recorded=1 directions=10 ")
+  })
+}
+
+test "a rating runs from 1 to 60" with scenarios {
+  with_server(() => {
+    for (rating, limit) in [(1, "4.0"), (54, "29.9"), (60, "30.0")] {
+      expect ask("rating {rating}") == "ok rating_n={rating}"
+      expect ask("limit 0") == "ok angle=0.0 limit={limit}"
+    }
+
+    for line in ["rating 0", "rating 61", "rating 12.5", "rating 15 15"] {
+      expect ask(line) == "error bad_argument give a whole number of newtons from 1 to 60"
+    }
+
+    expect ask("rating") == "ok rating_n=60"
+  })
+}
+
+test "a rating that the wind is too strong for is refused until the fan has slowed" with scenarios {
+  with_server(() => {
+    refusal = "refused overload 20.0 m/s is over the limit of 15.8 m/s at 0.0 degrees"
+    for line in ["speed 20", "wait"] {
+      expect ask(line).starts_with("ok ")
+      expect ask("rating 15") == refusal
+    }
+
+    expect ask("speed 15").starts_with("ok ")
+    expect ask("rating 15").starts_with("refused overload 19.")
+    expect ask("rating") == "ok rating_n=30"
+    expect ask("wait").starts_with("ok ")
+    expect ask("rating 15") == "ok rating_n=15"
   })
 }

@@ -20,9 +20,9 @@ pub fn parse_error(error: ParseError) -> Text {
 pub fn refusal(reason: Refusal) -> Text {
   match reason {
     :stopped => "refused stopped another script stopped the fan, so connect again to start it"
-    :overload(Overload { setting: Setting { speed, angle }, rating }) =>
+    :overload(Overload { setting: Setting { speed, angle }, rating: newtons }) =>
       "refused overload {Tenths.units(speed)} m/s is over the limit of "
-        + "{Tenths.units(strength.speed_limit(rating, angle))} m/s at {Tenths.units(angle)} degrees"
+        + "{Tenths.units(strength.speed_limit(newtons, angle))} m/s at {Tenths.units(angle)} degrees"
     :air_moving => "refused air_moving set the speed to 0 and wait before zeroing"
     :not_zeroed => "refused not_zeroed the sensors haven't been zeroed"
     :zero_expired => "refused zero_expired the zero would be too old by the end of the recording"
@@ -56,6 +56,8 @@ pub fn accepted(state: Tunnel, now: Time) -> Text {
 pub fn zeroed(state: Tunnel, now: Time) -> Text { "ok {zero_field(state, now)}" }
 
 pub fn blocked(state: Tunnel) -> Text { "ok {blocked_field(state)}" }
+
+pub fn rating(state: Tunnel) -> Text { "ok rating_n={state.rating()}" }
 
 pub fn settled(setting: Setting) -> Text { "ok {setting_fields(setting)}" }
 

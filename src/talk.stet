@@ -64,6 +64,7 @@ fn run(edit connection: Connection, clock: TunnelClock, script: Script, request:
   claim before Tunnel.set_angle(_, _, angle) { request == :set_angle(angle) }
   claim before Tunnel.take_zero(_, _) { request is :zero | :sweep(_) }
   claim before Tunnel.set_blocked(_, tap, is_blocked) { request == :set_blocked(tap, is_blocked) }
+  claim before Tunnel.set_rating(_, _, rating) { request == :set_rating(rating) }
   claim before Tunnel.request(_, _, _) { request is :set_speed(_) | :set_angle(_) | :sweep(_) }
   claim before run_sweep(_, _, sender, plan) { sender == script and request == :sweep(plan) }
 
@@ -80,6 +81,7 @@ fn run(edit connection: Connection, clock: TunnelClock, script: Script, request:
   claim if succeeds and request is :set_angle(_) { Tunnel.set_angle returned _ }
   claim if succeeds and request is :zero { Tunnel.take_zero returned _ }
   claim if succeeds and request is :set_blocked(_, _) { Tunnel.set_blocked returned _ }
+  claim if succeeds and request is :set_rating(_) { Tunnel.set_rating returned _ }
 
   // A recording is as long as was asked for, and its reply is of the report that was accepted.
   claim before recording.schedule(_, _, seconds) {
@@ -97,6 +99,11 @@ fn run(edit connection: Connection, clock: TunnelClock, script: Script, request:
   match request {
     :describe_tap(tap) => reply.tap_description(tap)
     :show_limit(angle) => shared_state.read(Shared, state => reply.limit(state.tunnel, angle))
+    :show_rating => shared_state.read(Shared, state => reply.rating(state.tunnel))
+    :set_rating(rating) => change(clock, script, (state, _, now) => {
+      state.tunnel.set_rating(now, rating)
+      reply.rating(state.tunnel)
+    })
     :status => shared_state.read(Shared, state => reply.status(state.tunnel, clock.now()))
     :set_speed(speed) => {
       if speed == 0 { admit_new_connections() }
