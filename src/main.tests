@@ -30,6 +30,10 @@ fn number_in(reply: Str, key: Str) -> F64 {
   field_in(reply, key).to_float() else panic("not a number")
 }
 
+fn tenths_in(reply: Str, key: Str) -> Int {
+  (units.Tenths.read(field_in(reply, key)) else panic("not in tenths")).units
+}
+
 test "a tap is described" with scenarios {
   with_server(() => {
     expect ask("tap N6D") == "ok tap=N6D height_mm=575 offset_mm=68 area_mm2=1200 neighbors=N5D,N6C"
@@ -850,5 +854,43 @@ test "a rating that the wind is too strong for is refused until the fan has slow
     expect ask("rating") == "ok rating_n=30"
     expect ask("wait").starts_with("ok ")
     expect ask("rating 15") == "ok rating_n=15"
+  })
+}
+
+test "a rating that races with a speed, an angle or a sweep can't make an overload" with scenarios {
+  line = each("speed 25", "angle 0", "sweep 25 90 90 1 1")
+  with_server(() => {
+    for earlier in ["angle 90", "speed 20", "wait"] { expect ask(earlier).starts_with("ok ") }
+    lines: List<Text> = ["rating 15\n", "{line}\n"]
+    replies = simulate(only: [], () => tasks.map_index(2, i => exchange("script-{i}", lines[i])))
+
+    // A sweep that wins the race begins by stopping the fan, so the rating can still end it.
+    if line.starts_with("sweep ") {
+      expect replies[0] == "ok rating_n=15"
+      expect replies[1] == interrupted or replies[1].starts_with("refused overload ")
+    } else {
+      expect replies.count(reply => reply.starts_with("ok ")) == 1
+      expect replies.count(reply => reply.starts_with("refused overload ")) == 1
+    }
+
+    rating = number_in(ask("rating"), "rating_n")
+    expect (rating == 15.0) == replies[0].starts_with("ok ")
+    for _ in 0..20 {
+      status = ask("status")
+      (speed, angle) = (tenths_in(status, "speed"), tenths_in(status, "angle"))
+      expect pattern.true_loads(speed, angle).force_newtons() <= rating
+      wait(1s)
+    }
+  })
+}
+
+test "a barred script can set the rating, which neither lifts its bar nor bars another"
+    with scenarios {
+  with_server(() => {
+    connect(["a", "b"])
+    expect exchange("b", "speed 0\n").starts_with("ok ")
+    expect exchange("a", "rating 40\n") == "ok rating_n=40"
+    expect exchange("a", "speed 25\n") == stopped
+    expect exchange("b", "speed 25\n").starts_with("ok ")
   })
 }

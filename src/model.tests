@@ -15,6 +15,7 @@ fn Point.shown_angle(self) -> Int { (@angle + 50) / 100 % 3600 }
 
 pub type Model {
   scanner: Scanner,
+  rating: Int = 30,
   target: motion.Setting = motion.Setting { speed: 0, angle: 0 },
   moved_at: Int = 0,
   path: List<Point> = [Point { speed: 0, angle: 0 }],  // This runs from `moved_at` to the target.
@@ -42,7 +43,7 @@ pub fn Model.set_angle(edit self, now: Int, angle: Int) -> Text {
 }
 
 fn Model.request(edit self, now: Int, speed: Int, angle: Int) -> Text {
-  if speed > speed_limit(30, angle) { return "refused overload" }
+  if speed > speed_limit(@rating, angle) { return "refused overload" }
   if (speed, angle) != (@target.speed, @target.angle) {
     from = @at(now)
     if speed == 0 and (@target.speed > 0 or from.speed > 0) {
@@ -51,13 +52,29 @@ fn Model.request(edit self, now: Int, speed: Int, angle: Int) -> Text {
 
     @target = motion.Setting { speed, angle }
     @moved_at = now
-    @path = plan(from, Point { speed: speed * 100, angle: angle * 100 })
+    @path = plan(@rating, from, Point { speed: speed * 100, angle: angle * 100 })
   }
 
   "{@settled()} settles_in={seconds(@settled_at() - now)}"
 }
 
-fn plan(from: Point, to: Point) -> List<Point> {
+pub fn Model.set_rating(edit self, now: Int, rating: Int) -> Text {
+  here = @at(now)
+  if @target.speed > speed_limit(rating, @target.angle)
+      or here.shown_speed() > speed_limit(rating, here.shown_angle()) {
+    return "refused overload"
+  }
+
+  if rating != @rating and now < @moved_at + @path.size - 1 {
+    @moved_at = now
+    @path = plan(rating, here, Point { speed: @target.speed * 100, angle: @target.angle * 100 })
+  }
+
+  @rating = rating
+  "ok rating_n={rating}"
+}
+
+fn plan(rating: Int, from: Point, to: Point) -> List<Point> {
   step = if (to.angle - from.angle).floor_mod(360_000) <= 180_000 { 10 } else { -10 }
   var turn: List<Int> = [from.angle]
   while turn.last() != to.angle {
@@ -65,7 +82,7 @@ fn plan(from: Point, to: Point) -> List<Point> {
   }
 
   var path: List<Point> = [from], point = from
-  lowest = turn.map(angle => 100 * speed_limit(30, Point { ..from, angle }.shown_angle())).min()
+  lowest = turn.map(angle => 100 * speed_limit(rating, Point { ..from, angle }.shown_angle())).min()
     else panic("a turn has a start")
   while point.speed > min(to.speed, lowest) {
     point.speed -= 2

@@ -2,7 +2,7 @@
 import ./model { Model }
 import ./recording { Seconds }
 import ./reply
-import ./strength
+import ./strength { Rating }
 import ./units { Angle, Speed }
 
 fn plan_of(speed: Speed, from: Angle, to: Angle, step: Angle, seconds: Seconds) -> Plan {
@@ -61,8 +61,8 @@ test "an overload is refused before an isolated tap" {
   expect Sweep.start(1, plan_of(200, 900, 1800, 100, 5), state, 0) fails :isolated_tap(0)
 }
 
-// How the sweep finds the tunnel: zeroed, and then given a speed and an angle `ms` ago.
-data Earlier { speed: Speed, angle: Angle, ms: u16 }
+// How the sweep finds the tunnel: rated, zeroed, and then given a speed and an angle `ms` ago.
+data Earlier { rating: Rating, speed: Speed, angle: Angle, ms: u16 }
 
 type SomeSpeed = Speed where it > 0
 type SomeStep = Angle where it > 0
@@ -82,6 +82,9 @@ test "a sweep agrees with a plain model, however it finds the tunnel" (
   lag: LagSeconds,
 ) {
   var state = Tunnel.new(7), plain = Model(7)
+  rating = earlier.rating
+  state.set_rating(0, rating)
+  _ = plain.set_rating(0, rating)
   state.take_zero(0)
   state.set_angle(0, earlier.angle)
   state.set_speed(0, earlier.speed) catch _ {}  // If it's an overload, the model refuses it too.
@@ -90,8 +93,8 @@ test "a sweep agrees with a plain model, however it finds the tunnel" (
   angles = List.filled_by(min(steps, 3599 / step) + 1, index => (from + index * step) % 3600)
   plan = plan_of(speed, from, angles[angles.size - 1], step, seconds)
   now = Int(earlier.ms)
-  if angles.first_where(angle => speed > strength.speed_limit(30, angle)) is some(angle) {
-    overload = Overload { setting: Setting { speed, angle }, rating: 30 }
+  if angles.first_where(angle => speed > strength.speed_limit(rating, angle)) is some(angle) {
+    overload = Overload { setting: Setting { speed, angle }, rating }
     expect Sweep.start(1, plan, state, now) fails Refusal.overload(overload)
     return
   }

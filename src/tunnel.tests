@@ -9,6 +9,7 @@ type Action =
   | speed(Speed)
   | stop
   | angle(Angle)
+  | rating(Rating)
   | zero
   | block(Tap)
   | unblock(Tap)
@@ -26,6 +27,10 @@ fn obey(edit state: Tunnel, edit now: Time, line: Str) -> Text {
     :set_angle(angle) => {
       state.set_angle(now, angle)
       reply.accepted(state, now)
+    }
+    :set_rating(rating) => {
+      state.set_rating(now, rating)
+      reply.rating(state)
     }
     :zero => {
       state.take_zero(now)
@@ -57,6 +62,7 @@ fn expect_as_modeled(actions: [Action]) -> List<Text> {
       :speed(speed) => ("speed {tenths(speed)}", (plain.set_speed(now, speed), now))
       :stop => ("speed 0", (plain.set_speed(now, 0), now))
       :angle(angle) => ("angle {tenths(angle)}", (plain.set_angle(now, angle), now))
+      :rating(rating) => ("rating {rating}", (plain.set_rating(now, rating), now))
       :zero => ("zero", (plain.zero(now), now))
       :block(tap) => ("block {tower.name(tap)}", (plain.set_blocked(tap, true), now))
       :unblock(tap) => ("unblock {tower.name(tap)}", (plain.set_blocked(tap, false), now))
@@ -95,6 +101,11 @@ test "it agrees through fast turns that are redirected on the way" {
   stop: List<Action> = [:record(45), :stop, :pause(3025), :angle(3599), :zero, :settle, :zero]
   expect expect_as_modeled(turns + redirects + stop + [:speed(223), :speed(224), :record(2)])
     == ["air_moving", "overload"]
+}
+
+test "it agrees on a rating that comes at any stage of a fast turn" (rating: Rating, ms: u16) {
+  turn: List<Action> = [:rating(25), :angle(900), :speed(250), :settle, :angle(2700)]
+  _ = expect_as_modeled(turn + [:pause(ms / 2), :rating(rating), :pause(30_000), :settle])
 }
 
 test "it agrees on the longest recordings, with many taps blocked, until the zero expires" {
