@@ -181,6 +181,19 @@ test "a recording at the speed limit finds 30 N at most, give or take its gusts"
   if limit < units.top_speed { expect force > 29.6 }
 }
 
+test "a recording at another rating's limit finds that force, give or take its gusts" {
+  (rating, angle) = (each(1, 15, 40, 60), each(0..12) * 100)
+  limit = strength.speed_limit(rating, angle)
+  var state = running_at(0, angle)
+  state.set_rating(0, rating)
+  state.set_speed(0, limit)
+  share = record(state, 0, 10).loads.force_newtons() / F64(rating)
+  expect share < 1.005
+
+  // At 1 N, a step of 0.1 m/s is 5% of the force.
+  if limit < units.top_speed { expect share > 0.95 }
+}
+
 // Drawn taps seldom surround one, so each of `patches` is blocked along with its neighbors.
 test "the first isolated tap is named when a recording is asked for, unless the zero rules it out" (
   patches: List<Tap>,

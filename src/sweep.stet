@@ -54,6 +54,7 @@ pub fn Sweep.start(number: Int, plan: Plan, take state: Tunnel, now: Time) -> Sw
       and result.state is :running
       and result.reports.is_empty()
       and result.pending is none
+      and result.tunnel.has_only_moved(old state, now)
   }
 
   rating = state.rating()
