@@ -37,6 +37,7 @@ done. Times are in the tunnel's seconds.
 | `record [SECONDS]` | Waits for them to settle, and records for 1 to 300 s, or 5 | `not_zeroed`, `zero_expired`, `isolated_tap`, `interrupted` |
 | `status` | Shows the actual and requested speed and angle, the zero and the blocked taps | |
 | `limit DEGREES` | Shows the highest speed that's allowed at an angle | |
+| `rating [NEWTONS]` | Shows the model's rating, or sets it to a whole number from 1 to 60 | `overload` |
 | `tap TAP` | Shows a tap's place, area and neighbors | |
 | `block TAP`, `unblock TAP` | Blocks or clears a tap. N5B and E2D start out blocked | |
 | `sweep SPEED FROM TO STEP [SECONDS]` | Zeroes, records each direction, and replies with a summary | `stopped`, `busy`, `overload`, `isolated_tap`, `interrupted` |
@@ -55,6 +56,12 @@ was open at that moment is then refused any speed above 0 as `stopped`, for as l
 includes a line that it had already sent, and holds even after someone else starts the fan. Its other
 commands still work, including `speed 0`. A connection's own stop neither bars it nor lifts its bar, so
 a barred script has to connect again. Anyone who connects after a stop can start the fan.
+
+**The rating** is the most mean sideways force that the model can take, and `limit`, `speed`, `angle` and
+`sweep` all go by it. It starts at 30 N, and all scripts share it. A new one interrupts a recording or a
+sweep, and leaves the requested speed and angle, the zero, the taps and the results alone. It's refused
+as `overload` if the requested or the actual speed is over the limit that it would give, so slow the fan
+and `wait` before you lower it. The end of a sweep only tells the fan to stop, so `wait` then too.
 
 The tower is 160 mm from east to west, 80 mm from north to south and 600 mm tall. A tap's name gives
 its face, its row from the ground (1 to 6) and its column (A to D, clockwise from above). Forces are
@@ -96,30 +103,33 @@ suction, each with its direction. They're compared as printed, and the one recor
 ## What's proved
 **Commands** (src/tunnel.stet, src/lab.stet, src/talk.stet)
 - A speed above 0 is refused as `stopped` exactly when its sender is barred. Otherwise a speed or an
-  angle is refused exactly when the requested pair is over the limit, and a zero exactly when the air
-  counts as moving. A refusal changes nothing, and an `ok` means that the change was made.
+  angle is refused exactly when the requested pair is over the present rating's limit, a rating exactly
+  when the requested or the actual pair is over its limit, and a zero exactly when the air counts as
+  moving. A refusal changes nothing, and an `ok` means that the change was made.
 - `speed 0` is never refused. It bars every other script that has connected, and leaves its sender's
   own bar as it was. A script connects once, before any of its lines is read, and starts with no bar.
 - Apart from those bars, `speed` and `angle` change only the move, `zero` only the zero, and `block` and
-  `unblock` only their tap, though each may end a sweep. No other command calls those four changes,
-  except that a sweep stops the fan and zeroes. Repeating a speed, an angle or a block changes nothing
-  in the tunnel.
+  `unblock` only their tap, though each may end a sweep. So may `rating`, which changes only the rating
+  and the way to the requested speed and angle. No other command calls those five changes, except that
+  a sweep stops the fan and zeroes. Repeating a speed, an angle, a rating or a block changes nothing in
+  the tunnel.
 - Every `shared_state.change`, including one that's added later, keeps `Lab.may_become`: a new move
-  starts at the clock's time from where the last one had got to, a new zero is dated then and needs
-  still air, a change of taps is counted, no bar is lifted, and no barred script sets a speed above 0.
+  starts at the clock's time from where the last one had got to, or just stays where that ended. A new
+  zero is dated then and needs still air, a change of taps or rating is counted, no bar is lifted, and
+  no barred script sets a speed above 0.
   That covers a sweep's steps, so the rules about a run hold during a sweep too.
 
 **Any run of such changes** (src/history.stet, src/motion.stet)
 - After a stop, the fan is only given a speed by the script that stopped it, or one that has connected since.
 - A script isn't barred if no other script has sent a change since it connected.
-- The actual speed is within the actual angle's limit at every moment. Neither changes by more than
-  0.1 in a millisecond, so a turn can't skip an angle.
+- The actual speed is within the actual angle's limit at every moment, by the rating at that moment.
+  Neither changes by more than 0.1 in a millisecond, so a turn can't skip an angle.
 - After `speed 0` the fan is off within 15 seconds, whatever else is sent, unless it's given a new speed.
 - When a zero was taken, the fan was off and had been for three seconds.
 - The speed and angle were those that a report names, from three seconds before its recording began
   until it ended.
-- The tunnel settles within 51 seconds of the last new speed or angle. Once it has settled at a speed
-  of 0, the air counts as still.
+- The tunnel settles within 51 seconds of the last new speed, angle or rating. Once it has settled at
+  a speed of 0, the air counts as still.
 
 **Recordings** (src/recording.stet, src/scanner.stet, src/substitution.stet, src/loads.stet)
 - A recording starts just if there's a zero that will be at most ten minutes old at its end, and each
@@ -134,7 +144,8 @@ suction, each with its direction. They're compared as printed, and the one recor
 **Sweeps** (src/plan.stet, src/sweep.stet, src/worst.stet, src/lab.stet, src/history.stet)
 - A sweep has as many directions as fit from FROM to TO, and none comes twice. It's refused as `stopped`
   just if its script is barred, or else as `busy` just if one is running. Otherwise it's refused just for
-  an overload at one of its directions or an isolated tap. A refusal at its start changes nothing.
+  an overload at one of its directions, by the present rating, or an isolated tap. A refusal at its
+  start changes nothing.
 - Its results are of its speed and its directions, once each and in order, and it's `done` just when it
   has them all. Each recording is scheduled for the seconds that were asked for. No step alters a result.
 - If it's left alone, none of its steps is refused, and each zero is followed by a recording. Between
@@ -161,8 +172,11 @@ suction, each with its direction. They're compared as printed, and the one recor
 - Each reading is within the scanner's range.
 
 ## What's only tested
-- That the limits keep the mean force within 30 N. That's tried at the limit of all 3,600 angles, at
-  every lower speed of 24 angles, and by real recordings at 36.
+- That the limits keep the mean force within the rating, and are the highest that do. For all 60
+  ratings, that's tried at the limit of all 3,600 angles, and at every lower speed of 24. Real
+  recordings try 36 angles at 30 N, and 12 at each of four other ratings.
+- That a server starts at 30 N, that `rating` and `limit` show the tunnel's own rating and its limits,
+  and that a higher rating never lowers a limit.
 - The taps' areas, offsets and neighbors, which are tried for every tap.
 - The pressure pattern, and the sensors' drift and gusts, including that a reading is of the right
   wind and moment, and that a zero takes off a sensor's own error.
