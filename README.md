@@ -101,30 +101,28 @@ nothing is recorded. The rest gives the largest force, the twist of largest size
 suction, each with its direction. They're compared as printed, and the one recorded first wins a tie.
 
 ## What's proved
-**Commands** (src/tunnel.stet, src/lab.stet, src/talk.stet)
-- A speed above 0 is refused as `stopped` exactly when its sender is barred. Otherwise a speed or an
-  angle is refused exactly when the requested pair is over the present rating's limit, a rating exactly
-  when the requested or the actual pair is over its limit, and a zero exactly when the air counts as
-  moving. A refusal changes nothing, and an `ok` means that the change was made.
-- `speed 0` is never refused. It bars every other script that has connected, and leaves its sender's
-  own bar as it was. A script connects once, before any of its lines is read, and starts with no bar.
-- Apart from those bars, `speed` and `angle` change only the move, `zero` only the zero, and `block` and
-  `unblock` only their tap, though each may end a sweep. So may `rating`, which changes only the rating
-  and the way to the requested speed and angle. No other command calls those five changes, except that
-  a sweep stops the fan and zeroes. Repeating a speed, an angle, a rating or a block changes nothing in
-  the tunnel.
-- Every `shared_state.change`, including one that's added later, keeps `Lab.may_become`: a new move
-  starts at the clock's time from where the last one had got to, or just stays where that ended. A new
-  zero is dated then and needs still air, a change of taps or rating is counted, no bar is lifted, and
-  no barred script sets a speed above 0.
-  That covers a sweep's steps, so the rules about a run hold during a sweep too.
+Each of these holds within the limits under "Where the proofs stop".
 
-**Any run of such changes** (src/history.stet, src/motion.stet)
+**Commands** (src/tunnel.stet, src/lab.stet, src/talk.stet)
+- A barred script is refused any speed above 0 as `stopped`.
+- A speed or an angle is refused if the requested speed would be over the requested angle's limit.
+- A rating is refused if the requested or the actual speed is over the limit that it would give.
+- A zero is refused while the air counts as moving.
+- The tunnel's rules refuse those commands for no other reason, and their refusals change nothing.
+- `speed 0` bars every other script that has connected, and neither bars its sender nor lifts its bar.
+  A new connection starts with no bar, and no bar is ever lifted.
+- `speed` and `angle` change only where the fan and the table are going, `zero` only the zero, and
+  `block` and `unblock` only their tap. `rating` changes only the rating, and how the fan and the table
+  get to where they were going. Each may also end a sweep.
+- Repeating a speed, an angle, a rating or a block changes nothing in the tunnel.
+- No other command makes these changes, except that a sweep sets the speed and the angle, and zeroes.
+
+**Over time, whatever scripts and sweeps do** (src/history.stet, src/motion.stet)
 - After a stop, the fan is only given a speed by the script that stopped it, or one that has connected since.
 - A script isn't barred if no other script has sent a change since it connected.
 - The actual speed is within the actual angle's limit at every moment, by the rating at that moment.
   Neither changes by more than 0.1 in a millisecond, so a turn can't skip an angle.
-- After `speed 0` the fan is off within 15 seconds, whatever else is sent, unless it's given a new speed.
+- Once `speed 0` has been carried out, the fan is off within 15 seconds, unless it's given a new speed.
 - When a zero was taken, the fan was off and had been for three seconds.
 - The speed and angle were those that a report names, from three seconds before its recording began
   until it ended.
@@ -132,38 +130,44 @@ suction, each with its direction. They're compared as printed, and the one recor
   a speed of 0, the air counts as still.
 
 **Recordings** (src/recording.stet, src/scanner.stet, src/substitution.stet, src/loads.stet)
-- A recording starts just if there's a zero that will be at most ten minutes old at its end, and each
-  blocked tap has a neighbor that isn't. It's then accepted just if the tunnel is as it was.
+- A recording starts exactly when there's a zero that will be at most ten minutes old at its end, and
+  each blocked tap has an open neighbor. It's then accepted exactly when the tunnel is still as it was.
 - Each open tap is read 100 times for each second that was asked for. Its pressure is the mean of all
   those readings, less its zero, and the report's peak is the deepest reading at any open tap.
 - A report lists exactly the blocked taps. Each gets the mean of its measured neighbors, which is
   within their range, and measured taps are left alone.
-- A report's force and twist count each of those pressures once, times its tap's area, and for twist
-  times its offset.
+- A report's east and north forces and its twist count each of those pressures once, times its tap's
+  area, and for twist times its offset. Combining the two forces into `force_n` is only tested.
 
 **Sweeps** (src/plan.stet, src/sweep.stet, src/worst.stet, src/lab.stet, src/history.stet)
-- A sweep has as many directions as fit from FROM to TO, and none comes twice. It's refused as `stopped`
-  just if its script is barred, or else as `busy` just if one is running. Otherwise it's refused just for
-  an overload at one of its directions, by the present rating, or an isolated tap. A refusal at its
-  start changes nothing.
-- Its results are of its speed and its directions, once each and in order, and it's `done` just when it
-  has them all. Each recording is scheduled for the seconds that were asked for. No step alters a result.
+- A sweep has as many directions as fit from FROM to TO, and none comes twice. That they start at FROM,
+  go clockwise by STEP and are recorded at SPEED is only tested.
+- It's refused as `stopped` if its script is barred, or else as `busy` if one is running. It's also
+  refused if one of its directions can't take the speed at the present rating, or if a tap is isolated.
+  Those refusals change nothing.
+- Its results are of its directions, once each and in order, and it's `done` exactly when it has them
+  all. Each recording is scheduled for the seconds that were asked for. No step alters a result.
 - If it's left alone, none of its steps is refused, and each zero is followed by a recording. Between
   recordings, it stops the fan only if the zero wouldn't last through the next. It bars nobody.
 - Once another script has stopped the fan or changed the tunnel, the sweep never runs again, and a step
   of a sweep that isn't running changes nothing. Ending it leaves the tunnel and its results alone.
-- The worst force, twist and suction among some recordings are each from the first that none beats, as
-  rounded for printing. The taps named are just those that were filled in for any of them.
-- Just the latest 20 numbers find a sweep, and each finds the one with that number.
+- The worst force, twist and suction are each the largest as printed, ignoring a twist's sign, and the
+  first recording wins a tie. Working out those printed figures is only tested. The taps named are
+  exactly those that were filled in for any of the recordings.
+- The latest 20 sweeps, and no others, can be found by their numbers.
 
 **Where the proofs stop**
 - They're about calls that return, and don't rule out a panic, which would end one connection.
+- They don't say that every line gets run. **A script that disconnects can lose the lines that it had
+  queued, even a `speed 0`** (see REVIEWS.md).
+- A change only gets `ok` if the tunnel's rule accepted it. But it's only tested that the server then
+  keeps the change, and that it adds no refusal of its own to a command, a recording or a sweep.
 - They take as given the table of speed limits, the taps' areas, offsets and neighbors, and what a
   sensor reads. They begin at a parsed command, and end at the report that's handed over for wording.
-- The proofs about a run suppose that it starts from a fresh tunnel, is changed only by `may_become`,
-  and has a clock that never goes back. The first two are proved of `new_tunnel`, `Lab.new` and
-  `talk.change`, but that the server is such a run is an argument on paper.
-- To the proofs, a script has connected once the listener has handed it over.
+- The rules under "Over time" need a fresh tunnel at the start, and each change to be a permitted one
+  (`Lab.may_become`). Both are proved, but joining them to the running server is an argument on paper,
+  which assumes that the clock never goes back.
+- To the proofs, a script has connected once the server has picked up its connection.
 
 ## What's checked at run time
 - A move doesn't start before the one that it replaces, and a recording isn't accepted before its end.
