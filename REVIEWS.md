@@ -1,5 +1,68 @@
 # Reviews
 
+## 2027-01-07, at 7f196b0
+A second review of the same code, which looked where the one below didn't. It found one more bug, and
+the bug below is still open. Everything here was seen on the built server.
+
+### Bug: on a full server, a script that connected before a stop can start the fan again
+Start `(ulimit -n 256; tmp/main --listen 127.0.0.1:9000)`, which has room for 96 connections. Then run
+this in Python:
+
+    import socket, time
+    def connect(): return socket.create_connection(("127.0.0.1", 9000))
+    def ask(script, line): script.sendall(line + b"\n"); print(script.recv(200))
+
+    operator, other = connect(), connect()
+    ask(operator, b"rating"); ask(other, b"rating")
+    silent = [connect() for _ in range(94)]
+    time.sleep(0.2)
+    other.sendall(b"angle 180\nangle 0\n" * 50)  # This keeps the server busy for a moment.
+    earlier = connect()
+    ask(operator, b"speed 0")
+    time.sleep(1)
+    ask(earlier, b"speed 20")
+
+- **Right:** `refused stopped …`, or `error full` if there's no room for it. `earlier` was open before
+  the stop was sent, and NOTES.md's rule 7 says that only the operator, "or someone who connects
+  afterwards, can start the fan again". NOTES.md's exception is for connections that keep coming for a
+  second, and here only one came.
+- **Seen:** `ok speed=20.0 angle=0.0 …`, and the fan starts, in 20 of 20 tries.
+
+It takes a full server, and a connection that's opened just before the stop. With 40 silent connections
+in place of 94, the script was barred in all 20 tries. With `ulimit -n 20000` and 9,934 silent ones, it
+started the fan in 5 of 5. Without the `angle` lines it happens only some of the time.
+
+### For the owner to decide
+These follow the written rules or need a heavy load, but could hurt someone.
+1. **A connection that's kept open for an emergency stop is closed without a word.** Send `speed 20`,
+   and 62 real seconds later `speed 0`. There's no reply, and the fan stays at 20 m/s.
+2. **A stop can set the table turning,** though people stop the fan to go in to the model. At 10 m/s and
+   zeroed, A sends `record 300` and `angle 180`. B's `speed 0` interrupts the recording, so the `angle`
+   is accepted at once, and the table makes its half turn just after the fan has stopped.
+3. **A stopped script goes on to record still air.** At 20 m/s and zeroed, A sends `record 60`,
+   `speed 20`, `angle 10` and `record 5`, and B stops the fan. After two refusals, A's last line gets
+   `ok speed=0.0 angle=10.0 force_n=0.000 …`.
+4. **In a light wind, drift swamps the twist and the peak while the zero is still good.** Send `zero`,
+   `speed 1`, `record 5`, `record 280` twice and `record 5`. From the first result to the last, the peak
+   went from 1.0 to 1.7, and the twist from 0.0000 to 0.0008. The true twist there is 0.0000.
+5. **A restart puts the rating back to 30 N, and uses the sweeps' numbers again.** A script that
+   reconnects isn't told, so a 15 N model has lost its protection, and `summary 1` may be another sweep.
+6. **Very many long recordings that end together hold up a sweep.** At time scale 100, just after 1,000
+   `record 300` had ended, a sweep's `refused stopped` came three real seconds late. The stop itself was
+   prompt. After 2,000, `sweep 20 0 20 10 5` lost so much time that it had to zero again.
+
+### Tried, with no fault found
+- 150 recordings at the limits of random ratings and angles, with up to 66 taps blocked, against a
+  separate calculation of the filling in, forces and twist. They agreed to 0.21 N and 0.01 N m, gusts
+  included, and named the right taps. Also which tap 300 `isolated_tap` refusals named.
+- 66 odd and random sweeps, such as through north and with steps of 0.1 and 359.9: their directions,
+  speeds and worst figures, and the direction that an `overload` names.
+- Stops on a server that isn't full: with 3,500 connections queued, 2,000 times while four clients kept
+  reconnecting, and while another script sent 60,000 lines at once. None took over 31 ms.
+- A client that never reads, one that sends a byte at a time, and 30,000 lines queued behind a recording
+  on a half-closed connection.
+- Bad options, a port that's in use, and a restart on the same port after SIGKILL or SIGINT in a recording.
+
 ## 2027-01-07, at d32f4e8
 One bug was found. Everything here was seen on the built server.
 
