@@ -894,3 +894,48 @@ test "a barred script can set the rating, which neither lifts its bar nor bars a
     expect exchange("b", "speed 25\n").starts_with("ok ")
   })
 }
+
+// Sends text, and closes the connection after a while without reading the replies.
+fn send_and_leave(text: Str, after: Duration) {
+  _ = write_bytes("leaver", text, 0s)
+  wait(after)
+  close("leaver")
+}
+
+test "a stop that a script left queued runs in its turn, and bars the others" with scenarios {
+  padding = "status\n".repeat(each(0, 1000))
+  with_server(() => {
+    connect(["script"])
+    send_and_leave("zero\nspeed 20\nrecord 60\n{padding}speed 0\n", 20s)
+    for _ in 0..2 {
+      wait(20s)
+      expect ask("status").contains(" target_speed=20.0 ")
+    }
+
+    wait(40s)
+    expect ask("status").starts_with(
+      "ok speed=0.0 angle=0.0 target_speed=0.0 target_angle=0.0 settles_in=0.0 air=still "
+    )
+    expect ask("speed 10") == stopped
+  })
+}
+
+test "a script's whole lines run after it has left, but not one with no ending" with scenarios {
+  with_server(() => {
+    for line in ["zero", "speed 20", "wait"] {
+      expect exchange("leaver", "{line}\n").starts_with("ok ")
+    }
+
+    send_and_leave("{"record 10\n".repeat(3)}speed 0\nspeed 5", 0s)
+    wait(60s)
+    expect ask("status").starts_with("ok speed=0.0 angle=0.0 target_speed=0.0 ")
+  })
+}
+
+test "every sweep that a script left queued is run" with scenarios {
+  with_server(() => {
+    send_and_leave("rating 40\nsweep 10 0 10 10 1\nsweep 15 0 10 10 1\nsweep 20 0 10 10 1\n", 0s)
+    wait(2m)
+    expect ask("summary 3").starts_with("ok sweep=3 state=done speed=20.0 ")
+  })
+}
