@@ -939,3 +939,65 @@ test "every sweep that a script left queued is run" with scenarios {
     expect ask("summary 3").starts_with("ok sweep=3 state=done speed=20.0 ")
   })
 }
+
+table Queued   | line: Str {
+  zero         | "zero"
+  speed        | "speed 10"
+  stop         | "speed 0"
+  angle        | "angle 30"
+  rating       | "rating 40"
+  block        | "block W1A\r"
+  wait         | "wait"
+  record       | "record 1"
+  sweep        | "sweep 5 20 20 1 1"
+  status       | "status"
+  blank        | ""
+  bad_argument | "speed 31"
+}
+
+type Queue = List<Queued> where it.size <= 10
+type Ending = whole | cut_short | unknown_command | longest_line | too_long
+
+// What a queue has done once it's over, apart from the times and the measured figures.
+fn outcome() -> List<Text> {
+  for _ in 0..4 {
+    wait(45s)  // The server would close this connection after a minute of silence.
+    _ = ask("status")
+  }
+
+  status = ask("status")
+  ["target_speed", "target_angle", "blocked"].map(key => field_in(status, key)) + [
+    "{status.contains(" zero_expires_in=none ")}",
+    ask("rating"),
+    ask("summary").cut_text(" force_n=").0,
+    "{ask("speed 1") == stopped}",
+  ]
+}
+
+test "a script that leaves has just the effect of one that stays" (
+  queue: Queue,
+  ending: Ending,
+  stays_ms: u16,
+) with scenarios {
+  last_lines: Text = match ending {
+    :whole => "block S1A\n"
+    :cut_short => "block S1A"
+    :unknown_command => "fly\nblock S1A\n"
+    :longest_line => "{"block S1A".pad_end(256)}\r\n"
+    :too_long => "{"block S1A".pad_end(257)}\nblock S1A\n"
+  }
+
+  text = queue.map(queued => "{queued.line}\n").join("") + last_lines
+  with_server(() => {
+    connect(["script"])
+    _ = write_bytes("stayer", text, 0s)
+    expected = outcome()
+
+    scenarios.kill()
+    close("script")
+    scenarios.start([])
+    connect(["script"])
+    send_and_leave(text, 1ms * (stays_ms / 8))
+    expect outcome() == expected
+  })
+}

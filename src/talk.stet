@@ -31,6 +31,9 @@ pub fn handle_connection(edit connection: Connection, clock: TunnelClock) {
   claim before enroll(_) { not enroll returned _ and not Connection.read_line called }
   claim before run(_, _, sender, _) { enroll returned sender }
 
+  // Only a shutdown can cut it off between one line and the read of the next.
+  claim if fails { fails :draining or Connection.read_line failed _ }
+
   script = enroll(clock)
   loop {
     connection.mark_idle()  // A shutdown doesn't wait for a connection that is between requests.
