@@ -23,6 +23,7 @@
 12. Every rule about overload, zeros, settling, taps and stops holds during a sweep too.
 13. `limit`, `speed`, `angle` and `sweep` all go by the rating that `rating` shows.
 14. A server that's never given a rating answers just as it did before there were ratings.
+15. A command that has reached the server is never dropped because I've left.
 
 ## Other rules
 - Overload is a mean sideways force of over the rating. Gusts and twist aren't rated, so at 30 N a
@@ -54,8 +55,10 @@
 - A stop first lets in the connections that the system has queued, so that it bars them too. If new
   ones never let up, it goes ahead after a real second, and one that's still queued isn't barred.
 - Of several isolated taps, the first is named, going by face (N, E, S, W), then row, then column.
-- The tunnel keeps running when a script disconnects. Its recording and its queued commands go on,
-  subject to the rule about stops, and it takes up a connection until they're done.
+- The tunnel keeps running when a script disconnects, and the script takes up a connection until its
+  queued commands are done.
+- A script whose unread replies have filled the network's buffers holds up its own commands. After a
+  real minute of that it counts as having left: the lines that have arrived are run, and it's closed.
 - A sweep zeroes as soon as the air is still, and only then turns to its next direction. It judges
   whether the zero will last by when that recording would end, counting the turn and the settling.
 - A sweep's moves and zeros interrupt another script's recording, as any change does.

@@ -51,6 +51,12 @@ To zero again, send `speed 0`, `wait` and `zero`. After `error bad_argument` the
 open. It's closed after `unknown_command`, `too_long`, `full` and `shutting_down`, or a real minute of
 silence between commands.
 
+**A script may leave with commands queued.** Every whole line that has reached the server runs in its
+turn, just as if the script had stayed. A line with no ending isn't run, and nothing runs after
+`unknown_command`, `too_long` or a shutdown. But **the end of a very long queue may never reach the
+server.** Beyond about 64 KB, lines can still be waiting on the script's own machine, which may discard
+them once it has closed. So a script that sends that much should read its replies before it leaves.
+
 **Every `speed 0` is a stop,** even if the fan is already off or slowing. Each other connection that
 was open at that moment is then refused any speed above 0 as `stopped`, for as long as it lasts. That
 includes a line that it had already sent, and holds even after someone else starts the fan. Its other
@@ -116,6 +122,8 @@ Each of these holds within the limits under "Where the proofs stop".
   get to where they were going. Each may also end a sweep.
 - Repeating a speed, an angle, a rating or a block changes nothing in the tunnel.
 - No other command makes these changes, except that a sweep sets the speed and the angle, and zeroes.
+- Only a shutdown cuts a connection off during a command or its reply. That the next line can still be
+  read after its script has left is only tested.
 
 **Over time, whatever scripts and sweeps do** (src/history.stet, src/motion.stet)
 - After a stop, the fan is only given a speed by the script that stopped it, or one that has connected since.
@@ -158,8 +166,6 @@ Each of these holds within the limits under "Where the proofs stop".
 
 **Where the proofs stop**
 - They're about calls that return, and don't rule out a panic, which would end one connection.
-- They don't say that every line gets run. **A script that disconnects can lose the lines that it had
-  queued, even a `speed 0`** (see REVIEWS.md).
 - A change only gets `ok` if the tunnel's rule accepted it. But it's only tested that the server then
   keeps the change, and that it adds no refusal of its own to a command, a recording or a sweep.
 - They take as given the table of speed limits, the taps' areas, offsets and neighbors, and what a
@@ -197,5 +203,7 @@ Each of these holds within the limits under "Where the proofs stop".
 - That a sweep's script is told at once when it ends early, and the right reason. That `summary` and
   `result` word the sweep that was asked for, and how their numbers are rounded. test/long_sweep.py
   checks the summary of 360 directions against their results, on the built server.
+- That a script that leaves has the same effect as one that stays, over generated queues of commands.
+  test/leaving.py closes and resets connections to the built server.
 - The protocol: parsing, the clock, waiting, scripts that race, and shutdown. test/sweep.py runs the
   built server around the compass, and makes 100 of the longest recordings at once.

@@ -1001,3 +1001,24 @@ test "a script that leaves has just the effect of one that stays" (
     expect outcome() == expected
   })
 }
+
+test "a script that stops reading its replies still has its stop run" with scenarios {
+  with_server(() => {
+    _ = write_bytes("deaf", "speed 20\n{"status\n".repeat(3000)}speed 0\n", 0s)
+    wait(30s)
+    expect ask("status").contains(" target_speed=20.0 ")
+    wait(45s)
+    expect ask("status").contains(" target_speed=0.0 ")
+  })
+}
+
+test "a shutdown doesn't wait for what a script left queued" with scenarios {
+  with_server(() => {
+    send_and_leave("zero\n{"record 10\n".repeat(9)}", 0s)
+    wait(35s)
+    since = checkpoint()
+    send_sigterm()
+    expect since.exit_codes() == [0]
+    expect checkpoint().at - since.at < 1000
+  })
+}

@@ -13,12 +13,12 @@ import ./sweep { Sweep }
 import ./tunnel { Refusal, Tunnel }
 import ./tunnel_clock { TunnelClock }
 import ./units { Time }
+import ./wire { Reader, max_line_size }
 
 pub shared port Shared = SharedState<Lab>
 
 const tunnel_changed = tasks.Notify.new()
 const sweep_ended = tasks.Notify.new()
-const max_line_size = 256
 
 pub const options: listener.Options = listener.Options {
   shutdown_timeout: 4s,
@@ -28,20 +28,20 @@ pub const options: listener.Options = listener.Options {
 
 pub fn handle_connection(edit connection: Connection, clock: TunnelClock) {
   // It gets its one number before anything is read, so no command can shake off a bar.
-  claim before enroll(_) { not enroll returned _ and not Connection.read_line called }
+  claim before enroll(_) { not enroll returned _ and not Reader.next_line called }
   claim before run(_, _, sender, _) { enroll returned sender }
 
   // Only a shutdown can cut it off between one line and the read of the next.
-  claim if fails { fails :draining or Connection.read_line failed _ }
+  claim if fails { fails :draining or Reader.next_line failed _ }
 
   script = enroll(clock)
+  var reader = Reader()
   loop {
-    connection.mark_idle()  // A shutdown doesn't wait for a connection that is between requests.
-    line = connection.read_line(max_line_size)
+    line = reader.next_line(edit connection)
     if line.trim().is_empty() { continue }
 
     request = command.parse(line) catch error {
-      connection.send("{reply.parse_error(error)}\n")
+      wire.send_line(edit connection, reply.parse_error(error))
 
       // The client may be speaking some other protocol, so nothing more that it sent is obeyed.
       if error is :unknown_command { return }
@@ -52,7 +52,7 @@ pub fn handle_connection(edit connection: Connection, clock: TunnelClock) {
       reply.refusal(reason)
     }
 
-    connection.send("{answer}\n")
+    wire.send_line(edit connection, answer)
   }
 }
 
@@ -98,6 +98,9 @@ fn run(edit connection: Connection, clock: TunnelClock, script: Script, request:
       recording.Recording.finish returned report
     }
   }
+
+  // Nothing that happens to its connection can end it.
+  claim if fails { fails Refusal or fails :draining }
 
   match request {
     :describe_tap(tap) => reply.tap_description(tap)
@@ -198,7 +201,7 @@ fn run_sweep(
 
   claim if succeeds { result.state is :done }
 
-  connection.flush() catch _ {}  // The sweep goes ahead even if its script has already left.
+  wire.flush(edit connection)
   number = change(clock, script, (state, sender, now) => {
     state.start_sweep(sender else panic("a command has a sender"), now, plan)
   })
@@ -280,9 +283,10 @@ fn wait_for(
 ) -> Tunnel {
   // It looks again after every wait, so a recording is never judged by a tunnel that has changed.
   claim after Connection.wait_for returned _ { current_tunnel called }
+  claim after Connection.wait_for failed _ { current_tunnel called }
   claim if succeeds { last current_tunnel returned result }
 
-  connection.flush()
+  wire.flush(edit connection)
   loop {
     state = current_tunnel()
     time = due(state)
@@ -290,14 +294,16 @@ fn wait_for(
     if left <= 0s { return state }
     if listener.is_draining() { fail listener.EndReason.draining }
 
-    // A shutdown doesn't end this wait, so it's kept short. A client that has closed its sending
-    // side may still be reading, so that doesn't end the command either.
-    _ = connection.wait_for(
-      tunnel_changed,
-      min(left, 500ms),
-      () => shared_state.read(Shared, latest => due(latest.tunnel)) != time,
-    )
+    // A shutdown doesn't end these waits, so they're kept short. The connection's own takes in more
+    // of a long queue meanwhile, but fails once its script has gone.
+    _ = connection.wait_for(tunnel_changed, min(left, 500ms), () => now_due(due) != time) catch _ {
+      _ = tunnel_changed.wait_until(min(clock.until(time), 500ms), () => now_due(due) != time)
+    }
   }
+}
+
+fn now_due(due: pure fn(Tunnel) -> Time) -> Time {
+  shared_state.read(Shared, state => due(state.tunnel))
 }
 
 fn current_tunnel() -> Tunnel { shared_state.read(Shared, state => state.tunnel) }
