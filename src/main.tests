@@ -1022,3 +1022,13 @@ test "a shutdown doesn't wait for what a script left queued" with scenarios {
     expect checkpoint().at - since.at < 1000
   })
 }
+
+test "a connection that's kept for an emergency stop still works after an hour" with scenarios {
+  with_server(() => {
+    connect(["b"])
+    expect ask("speed 20").starts_with("ok ")
+    wait(1h)
+    expect ask("speed 0") == "ok speed=0.0 angle=0.0 settles_in=13.0"
+    expect exchange("b", "rating\n") == "ok rating_n=30"
+  })
+}
