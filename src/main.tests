@@ -1032,3 +1032,15 @@ test "a connection that's kept for an emergency stop still works after an hour" 
     expect exchange("b", "rating\n") == "ok rating_n=30"
   })
 }
+
+// The silence may come before the first byte, between two lines or in the middle of one.
+test "a silence of any length, at any point, loses no reply" (minutes: u16, at: u8) with scenarios {
+  text = "rating\n\nspeed 0\r\n"
+  split = at % text.size
+  with_server(() => {
+    before = replies_within(4s, "script", text[..split])
+    wait(1m * minutes, jumps: 10)
+    expect before + replies_within(1s, "script", text[split..])
+      == ["ok rating_n=30", "ok speed=0.0 angle=0.0 settles_in=0.0"]
+  })
+}
