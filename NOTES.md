@@ -23,7 +23,7 @@
 12. Every rule about overload, zeros, settling, taps and stops holds during a sweep too.
 13. `limit`, `speed`, `angle` and `sweep` all go by the rating that `rating` shows.
 14. A server that's never given a rating answers just as it did before there were ratings.
-15. A command that has reached the server is never dropped because I've left.
+15. A command that has reached the server is never dropped because I've left or been silent.
 
 ## Other rules
 - Overload is a mean sideways force of over the rating. Gusts and twist aren't rated, so at 30 N a
@@ -57,6 +57,8 @@
 - Of several isolated taps, the first is named, going by face (N, E, S, W), then row, then column.
 - The tunnel keeps running when a script disconnects, and the script takes up a connection until its
   queued commands are done.
+- A script whose machine answers none of TCP's keepalive probes, for two or three real minutes, counts
+  as having left.
 - A script whose unread replies have filled the network's buffers holds up its own commands. After a
   real minute of that it counts as having left: the lines that have arrived are run, and it's closed.
 - A sweep zeroes as soon as the air is still, and only then turns to its next direction. It judges

@@ -48,8 +48,9 @@ A recording is refused at once if the zero won't do, or else if a tap and all it
 Only `interrupted` comes later.
 
 To zero again, send `speed 0`, `wait` and `zero`. After `error bad_argument` the connection stays
-open. It's closed after `unknown_command`, `too_long`, `full` and `shutting_down`, or a real minute of
-silence between commands.
+open. It's closed after `unknown_command`, `too_long`, `full` and `shutting_down`. Silence doesn't close
+it, however long that lasts. But a full server may make room by closing a connection that has never sent
+a command, with `error full`. So **send a command on a connection that you keep for an emergency stop.**
 
 **A script may leave with commands queued.** Every whole line that has reached the server runs in its
 turn, just as if the script had stayed. A line with no ending isn't run, and nothing runs after
@@ -205,5 +206,5 @@ Each of these holds within the limits under "Where the proofs stop".
   checks the summary of 360 directions against their results, on the built server.
 - That a script that leaves has the same effect as one that stays, over generated queues of commands.
   test/leaving.py closes and resets connections to the built server.
-- The protocol: parsing, the clock, waiting, scripts that race, and shutdown. test/sweep.py runs the
-  built server around the compass, and makes 100 of the longest recordings at once.
+- The protocol: parsing, the clock, waiting, silence, scripts that race, and shutdown. test/sweep.py
+  runs the built server around the compass, and makes 100 of the longest recordings at once.

@@ -127,7 +127,6 @@ test "a recording is refused without a fresh zero" with scenarios {
   with_server(() => {
     expect ask("record") == "refused not_zeroed the sensors haven't been zeroed"
     expect ask("zero").starts_with("ok ")
-    close("script")  // The server would close it after a minute of silence.
     wait(596s)
     expect ask("record")
       == "refused zero_expired the zero would be too old by the end of the recording"
@@ -224,7 +223,6 @@ test "a shutdown doesn't wait for a client that is idle or waiting" with scenari
 test "every kind of change interrupts a recording, even in its last second" with scenarios {
   with_server(() => {
     expect ask("zero").starts_with("ok ")
-    close("script")
     expect write_bytes("recorder", "record 300\n", each(1s, 299s)).bytes() == ""
     expect ask(each("speed 0.1", "angle 0.1", "zero", "block N1A", "unblock N5B", "rating 29"))
       .starts_with("ok ")
@@ -623,7 +621,6 @@ test "a stop while the fan is slowing for a zero ends the sweep, and keeps its r
     expect ask("sweep 10 0 0 10") == "refused busy a sweep is running"
     expect ask("summary")
       == "ok sweep=1 state=running speed=20.0 from=0.0 step=10.0 seconds=300 recorded=0 directions=2 zeros=1"
-    close("script")
     wait(257s)
     slowing = ask("status")
     expect slowing.contains(" target_speed=0.0 ") and number_in(slowing, "speed") > 5.0
@@ -632,7 +629,6 @@ test "a stop while the fan is slowing for a zero ends the sweep, and keeps its r
     expect replies_within(10ms, "a", "") == [stopped]
     expect exchange("a", "sweep 20 0 10 10 300\n") == stopped
 
-    close("script")
     wait(1m)
     expect ask("status").contains(" target_speed=0.0 target_angle=0.0 settles_in=0.0 air=still ")
     summary = ask("summary")
@@ -660,7 +656,6 @@ test "a question leaves a sweep alone, and a change interrupts it with the fan r
       and summary.contains(" recorded=2 directions=10 ")
     expect summary.ends_with(" substituted=N5B,E2D")
 
-    close("script")
     wait(100s)
     expect ask("status")
       .starts_with("ok speed=20.0 angle=20.0 target_speed=20.0 target_angle=20.0 ")
@@ -960,11 +955,7 @@ type Ending = whole | cut_short | unknown_command | longest_line | too_long
 
 // What a queue has done once it's over, apart from the times and the measured figures.
 fn outcome() -> List<Text> {
-  for _ in 0..4 {
-    wait(45s)  // The server would close this connection after a minute of silence.
-    _ = ask("status")
-  }
-
+  wait(3m)
   status = ask("status")
   ["target_speed", "target_angle", "blocked"].map(key => field_in(status, key)) + [
     "{status.contains(" zero_expires_in=none ")}",

@@ -21,6 +21,7 @@ const tunnel_changed = tasks.Notify.new()
 const sweep_ended = tasks.Notify.new()
 
 pub const options: listener.Options = listener.Options {
+  idle_timeout: forever,  // A connection may be kept open just for an emergency stop.
   shutdown_timeout: 4s,
   limits: tasks.Limits { cpu: :per_slice(10s), memory: 1 << 20 },
   queues_new_callers: false,  // A stop couldn't bar a connection that was being held in line.
