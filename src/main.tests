@@ -1035,3 +1035,50 @@ test "a silence of any length, at any point, loses no reply" (minutes: u16, at: 
       == ["ok rating_n=30", "ok speed=0.0 angle=0.0 settles_in=0.0"]
   })
 }
+
+// Leaves a steady wind of 10 m/s and a fresh zero, with "a" and "script" connected.
+fn start_wind_from_a() {
+  connect(["a", "script"])
+  for line in ["zero", "speed 10", "wait"] { expect exchange("a", "{line}\n").starts_with("ok ") }
+}
+
+test "a stop holds against a queued turn, and a barred script's refusals interrupt nothing"
+    with scenarios {
+  with_server(() => {
+    start_wind_from_a()
+    expect replies_within(3s, "a", "record 300\nangle 180\n") == []
+    expect ask("speed 0") == "ok speed=0.0 angle=0.0 settles_in=8.0"
+    expect replies_within(10ms, "a", "") == [interrupted, stopped]
+    expect ask("wait") == "ok speed=0.0 angle=0.0"
+    expect ask("angle 90") == "ok speed=0.0 angle=90.0 settles_in=12.0"
+
+    for line in ["speed 25", "wait"] { expect ask(line).starts_with("ok ") }
+    expect replies_within(1s, "script", "record 60\n") == []
+    for line in ["angle 90", "angle 0", "rating 30", "rating 1", "rating 40"] {
+      expect exchange("a", "{line}\n") == stopped
+    }
+
+    for line in ["angle 360", "rating 61"] {
+      expect exchange("a", "{line}\n").starts_with("error bad_argument ")
+    }
+
+    expect exchange("a", "rating\n") == "ok rating_n=30"
+    expect exchange("a", "record 1\n").starts_with("ok speed=25.0 angle=90.0 ")
+    expect exchange("script", "").starts_with("ok speed=25.0 angle=90.0 ")
+    for line in ["rating 40", "angle 0"] { expect exchange("c", "{line}\n").starts_with("ok ") }
+  })
+}
+
+test "a stop holds against the rating that a script left queued" with scenarios {
+  with_server(() => {
+    start_wind_from_a()
+    expect replies_within(10ms, "a", "record 300\nrecord 200\nrating 40\n") == []
+    close("a")
+    wait(3s)
+    for line in ["speed 0", "wait", "rating 15"] { expect ask(line).starts_with("ok ") }
+    wait(10s)
+    expect ask("rating") == "ok rating_n=15"
+    expect ask("speed 25")
+      == "refused overload 25.0 m/s is over the limit of 15.8 m/s at 0.0 degrees"
+  })
+}
