@@ -61,13 +61,12 @@ pub proof fn stops_on_time(run: [Entry], stop: Int, time: Time) {
   if run.size > stop + 1 { stops_on_time(run[..run.size - 1], stop, time) }
 }
 
-// After a stop, the fan is only given a speed by the script that stopped it, or by one that has
-// connected since.
+// After a stop, a new speed, angle or rating only comes from the script that stopped the fan, or
+// from one that has connected since.
 pub proof fn a_stop_holds(run: [Entry], stop: Int, stopper: Script, at: Int) {
   require is_run(run), 0 <= stop < at < run.size, run[stop].lab.is_stopped_by(stopper)
 
-  spec speed = run[at].lab.tunnel.motion.target.speed
-  claim if speed > 0 and speed != run[at - 1].lab.tunnel.motion.target.speed {
+  claim if run[at - 1].lab.is_driven_to(run[at].lab) {
     run[at].sender is some(sender)
       and (sender == stopper or not run[stop].lab.has_connected(sender))
   }

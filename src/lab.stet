@@ -55,7 +55,7 @@ pub spec fn Lab.has_connected(self, script: Script) -> Bool { script.number < @c
 // What any change may do, whichever command makes it. `sender` is none for a new connection.
 pub spec fn Lab.may_become(self, after: Lab, sender: Script?, now: Time) -> Bool {
   speed = after.tunnel.motion.target.speed
-  may_start_fan = sender is some(script) and not @is_barred(script)
+  may_drive = sender is some(script) and not @is_barred(script)
 
   // No bar is lifted, and a new one is only from another script's stop.
   keeps_bars = every script: Script {
@@ -73,11 +73,20 @@ pub spec fn Lab.may_become(self, after: Lab, sender: Script?, now: Time) -> Bool
 
   @tunnel.may_become(after.tunnel, now)
     and after.connections >= @connections
-    and (speed == 0 or speed == @tunnel.motion.target.speed or may_start_fan)
+    and (may_drive or not @is_driven_to(after))
     and keeps_bars
     and after.sweep_count() >= @sweep_count()
     and keeps_sweep
     and after.is_undisturbed()
+}
+
+// Whether a change gives the fan a speed, asks for a turn or sets the rating. A stop bars all
+// three.
+pub spec fn Lab.is_driven_to(self, after: Lab) -> Bool {
+  (from, to) = (@tunnel.motion.target, after.tunnel.motion.target)
+  (to.speed > 0 and to.speed != from.speed)
+    or to.angle != from.angle
+    or after.tunnel.rating() != @tunnel.rating()
 }
 
 // If a sweep is running, the tunnel is as it left it, and nobody has stopped the fan on it.

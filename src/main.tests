@@ -420,21 +420,31 @@ test "a script's own stop doesn't bar it" with scenarios {
 }
 
 type Who = a | b | c
-type Step = stop(Who) | speed(Who, units.Speed) | angle(Who, units.Angle) | reconnect(Who)
+
+type Step =
+  | stop(Who)
+  | speed(Who, units.Speed)
+  | angle(Who, units.Angle)
+  | rating(Who, strength.Rating)
+  | reconnect(Who)
+
 type Steps = List<Step> where it.size <= 24
 
+data Asked { speed: units.Speed = 0, angle: units.Angle = 0, rating: strength.Rating = 30 }
+
 // This lists who is barred, as README.md words the rule, where the server only keeps counts.
-test "a speed is refused as stopped just if another script has stopped the fan since it connected" (
+test "a script is refused as stopped just if another has stopped the fan since it connected" (
   steps: Steps,
 ) with scenarios {
   with_server(() => {
     connect(["a", "b", "c"])
-    var barred = List<Who>(), target = motion.Setting { speed: 0, angle: 0 }
+    var barred = List<Who>(), target = Asked {}
     for step in steps + Who.all.map(who => Step.speed(who, 1)) {
       (who, line, wanted) = match step {
-        :stop(who) => (who, "speed 0", motion.Setting { ..target, speed: 0 })
-        :speed(who, speed) => (who, "speed {tenths(speed)}", motion.Setting { ..target, speed })
-        :angle(who, angle) => (who, "angle {tenths(angle)}", motion.Setting { ..target, angle })
+        :stop(who) => (who, "speed 0", Asked { ..target, speed: 0 })
+        :speed(who, speed) => (who, "speed {tenths(speed)}", Asked { ..target, speed })
+        :angle(who, angle) => (who, "angle {tenths(angle)}", Asked { ..target, angle })
+        :rating(who, rating) => (who, "rating {rating}", Asked { ..target, rating })
         :reconnect(who) => {
           close(who.name)
           connect([who.name])
@@ -443,19 +453,22 @@ test "a speed is refused as stopped just if another script has stopped the fan s
         }
       }
 
+      is_stop = step is :stop(_) | :speed(_, 0)
+      if step is :rating(_, _) { _ = exchange(who.name, "wait\n") }  // The actual wind counts too.
       reply = exchange(who.name, "{line}\n")
-      if step is :speed(_, speed) and speed > 0 and barred.has(who) {
+      if barred.has(who) and not is_stop {
         expect reply == stopped
-      } else if wanted.speed > strength.speed_limit(30, wanted.angle) {
+      } else if wanted.speed > strength.speed_limit(wanted.rating, wanted.angle) {
         expect reply.starts_with("refused overload ")
       } else {
         expect reply.starts_with("ok ")
         target = wanted
       }
 
-      if step is :stop(_) | :speed(_, 0) { barred += Who.all.filter(other => other != who) }
+      if is_stop { barred += Who.all.filter(other => other != who) }
       expect exchange(who.name, "status\n")
         .contains(" target_speed={tenths(target.speed)} target_angle={tenths(target.angle)} ")
+      expect exchange(who.name, "rating\n") == "ok rating_n={target.rating}"
     }
   })
 }
