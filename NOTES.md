@@ -1,11 +1,5 @@
 # Notes
 
-## Open questions
-- **What should a lower rating do if the wind is already too strong for it?** The ticket has every
-  rating take effect from its `ok` and leave the requested speed alone, which would break rule 1. So
-  such a rating is refused as `overload`, and the script has to slow the fan and `wait` first. The
-  server could slow the fan itself and reply afterwards, but that would change the requested speed.
-
 ## Rules that must always hold
 1. The model is never overloaded: not at the angle I asked for, and not on the way there.
 2. The sensors are never zeroed while air is moving.
@@ -13,7 +7,8 @@
 4. A result is never based on a missing or stale zero.
 5. Every tap that was filled in is named, and it's filled in only from neighbors that were measured.
 6. Every tap counts toward the force and twist once, in proportion to its area.
-7. Once my `speed 0` gets `ok`, only I, or someone who connects afterwards, can start the fan again.
+7. Once my `speed 0` gets `ok`, only I, or someone who connects afterwards, can start the fan, ask for
+   a turn or set the rating.
 8. A script that has the tunnel to itself is never refused as `stopped`.
 9. If the blocked taps rule out a recording when I ask for it, I'm told at once.
 10. A sweep that's accepted and left alone records each of its directions once, and its summary gives
@@ -22,14 +17,16 @@
     again.
 12. Every rule about overload, zeros, settling, taps and stops holds during a sweep too.
 13. `limit`, `speed`, `angle` and `sweep` all go by the rating that `rating` shows.
-14. A server that's never given a rating answers just as it did before there were ratings.
+14. A server that's never given a rating answers just as it did before there were ratings, except that
+    a stop now bars turns too.
 15. A command that has reached the server is never dropped because I've left or been silent.
 
 ## Other rules
 - Overload is a mean sideways force of over the rating. Gusts and twist aren't rated, so at 30 N a
   one-second recording at the limit can report 30.1 N.
 - A rating is refused if the requested speed and angle are over its limit, or else if the actual ones
-  are. The refusal names that pair, and the limit that the refused rating would give.
+  are. The refusal names that pair, and the limit that the refused rating would give. The server
+  doesn't slow the fan to allow it.
 - After a new rating, a move that's under way carries on from where it is, and slows for the rest of
   its turn as much as that rating needs. A move that has ended doesn't start its settling over.
 - A turn through an angle that can't take the speed is accepted, and the fan slows down for it.

@@ -32,12 +32,12 @@ done. Times are in the tunnel's seconds.
 |-|-|-|
 | `zero` | Zeroes the sensors for the next ten minutes | `air_moving` |
 | `speed M/S` | Asks for a speed from 0 to 30, in steps of 0.1 | `stopped`, `overload` |
-| `angle DEGREES` | Asks for wind from a bearing of 0 to 359.9, in steps of 0.1 | `overload` |
+| `angle DEGREES` | Asks for wind from a bearing of 0 to 359.9, in steps of 0.1 | `stopped`, `overload` |
 | `wait` | Replies once the speed and angle have settled | |
 | `record [SECONDS]` | Waits for them to settle, and records for 1 to 300 s, or 5 | `not_zeroed`, `zero_expired`, `isolated_tap`, `interrupted` |
 | `status` | Shows the actual and requested speed and angle, the zero and the blocked taps | |
 | `limit DEGREES` | Shows the highest speed that's allowed at an angle | |
-| `rating [NEWTONS]` | Shows the model's rating, or sets it to a whole number from 1 to 60 | `overload` |
+| `rating [NEWTONS]` | Shows the model's rating, or sets it to a whole number from 1 to 60 | `stopped`, `overload` |
 | `tap TAP` | Shows a tap's place, area and neighbors | |
 | `block TAP`, `unblock TAP` | Blocks or clears a tap. N5B and E2D start out blocked | |
 | `sweep SPEED FROM TO STEP [SECONDS]` | Zeroes, records each direction, and replies with a summary | `stopped`, `busy`, `overload`, `isolated_tap`, `interrupted` |
@@ -59,10 +59,15 @@ server.** Beyond about 64 KB, lines can still be waiting on the script's own mac
 them once it has closed. So a script that sends that much should read its replies before it leaves.
 
 **Every `speed 0` is a stop,** even if the fan is already off or slowing. Each other connection that
-was open at that moment is then refused any speed above 0 as `stopped`, for as long as it lasts. That
-includes a line that it had already sent, and holds even after someone else starts the fan. Its other
-commands still work, including `speed 0`. A connection's own stop neither bars it nor lifts its bar, so
-a barred script has to connect again. Anyone who connects after a stop can start the fan.
+was open at that moment is then barred, for as long as it lasts. It's refused any speed above 0, and
+every `angle`, `rating NEWTONS` and `sweep`, as `stopped`, even if that repeats the present value or
+would be an `overload`. That includes a line that it had already sent, and holds even after someone else
+starts the fan. Its other commands still work, including `speed 0`, `record` and `rating` alone. A
+connection's own stop neither bars it nor lifts its bar, so a barred script has to connect again. Anyone
+who connects after a stop can start the fan.
+
+**After a stop, send `wait` and get its reply before you go in to the model.** The fan takes time to
+slow, and a turn that was accepted before the stop still finishes.
 
 **The rating** is the most mean sideways force that the model can take, and `limit`, `speed`, `angle` and
 `sweep` all go by it. It starts at 30 N, and all scripts share it. A new one interrupts a recording or a
@@ -111,7 +116,7 @@ suction, each with its direction. They're compared as printed, and the one recor
 Each of these holds within the limits under "Where the proofs stop".
 
 **Commands** (src/tunnel.stet, src/lab.stet, src/talk.stet)
-- A barred script is refused any speed above 0 as `stopped`.
+- A barred script is refused any speed above 0, any angle and any rating as `stopped`.
 - A speed or an angle is refused if the requested speed would be over the requested angle's limit.
 - A rating is refused if the requested or the actual speed is over the limit that it would give.
 - A zero is refused while the air counts as moving.
@@ -127,7 +132,8 @@ Each of these holds within the limits under "Where the proofs stop".
   read after its script has left is only tested.
 
 **Over time, whatever scripts and sweeps do** (src/history.stet, src/motion.stet)
-- After a stop, the fan is only given a speed by the script that stopped it, or one that has connected since.
+- After a stop, a new speed above 0, a new angle or a new rating only comes from the script that
+  stopped the fan, or from one that has connected since.
 - A script isn't barred if no other script has sent a change since it connected.
 - The actual speed is within the actual angle's limit at every moment, by the rating at that moment.
   Neither changes by more than 0.1 in a millisecond, so a turn can't skip an angle.

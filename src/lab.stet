@@ -1,11 +1,12 @@
-// The tunnel, which scripts may start its fan, and the sweeps. Those are kept outside the Tunnel,
+// The tunnel, which scripts a stop has barred, and the sweeps. Those are kept outside the Tunnel,
 // since any change to that interrupts a recording.
+import ./motion { is_safe }
 import ./plan { Plan }
 import ./recording { Report }
-import ./strength
+import ./strength { Rating }
 import ./sweep { Sweep }
 import ./tunnel { Refusal, Tunnel }
-import ./units { Speed, Time }
+import ./units { Angle, Speed, Time }
 
 const kept_sweeps = 20
 
@@ -130,6 +131,29 @@ pub fn Lab.set_speed(edit self, script: Script, now: Time, speed: Speed) fails R
     @spared = if @is_barred(script) { none } else { script }
     @barred_below = @connections
   }
+}
+
+pub fn Lab.set_angle(edit self, script: Script, now: Time, angle: Angle) fails Refusal {
+  spec is_barred = (old self).is_barred(script)
+  spec before = old @tunnel.motion
+  claim (fails :stopped) == is_barred
+  claim fails == (is_barred or before.target.speed > strength.speed_limit(before.rating, angle))
+  claim if fails { identical(self, old self) }
+
+  if @is_barred(script) { fail Refusal.stopped }
+  @tunnel.set_angle(now, angle)
+}
+
+pub fn Lab.set_rating(edit self, script: Script, now: Time, rating: Rating) fails Refusal {
+  spec is_barred = (old self).is_barred(script)
+  spec before = old @tunnel.motion
+  claim (fails :stopped) == is_barred
+  claim fails
+    == (is_barred or not (is_safe(rating, before.target) and is_safe(rating, before.at(now))))
+  claim if fails { identical(self, old self) }
+
+  if @is_barred(script) { fail Refusal.stopped }
+  @tunnel.set_rating(now, rating)
 }
 
 pub fn Lab.sweep_count(self) -> Int { @latest_sweep?.number else 0 }

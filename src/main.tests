@@ -389,10 +389,12 @@ test "a stop in still air interrupts nothing, and bars the others for good" with
     expect recorded.starts_with("ok speed=0.0 angle=0.0 force_n=")
     expect refused == stopped
 
-    // The bar comes before an overload, covers only speeds, and outlasts the fan's next start.
+    // The bar comes before an overload, leaves the zero and the taps free, and outlasts the fan's
+    // next start.
     expect exchange("a", "speed 25\n") == stopped
     expect exchange("a", "speed 31\n").starts_with("error bad_argument ")
-    expect exchange("a", "angle 90\n") == "ok speed=0.0 angle=90.0 settles_in=12.0"
+    expect exchange("a", "angle 90\n") == stopped
+    for line in ["zero", "block W1A"] { expect exchange("a", "{line}\n").starts_with("ok ") }
     expect exchange("b", "speed 10\n").starts_with("ok ")
     expect exchange("a", "speed 10\n") == stopped
 
@@ -892,12 +894,12 @@ test "a rating that races with a speed, an angle or a sweep can't make an overlo
   })
 }
 
-test "a barred script can set the rating, which neither lifts its bar nor bars another"
-    with scenarios {
+test "a rating neither lifts a bar nor bars anyone" with scenarios {
   with_server(() => {
     connect(["a", "b"])
     expect exchange("b", "speed 0\n").starts_with("ok ")
-    expect exchange("a", "rating 40\n") == "ok rating_n=40"
+    expect exchange("a", "rating 40\n") == stopped
+    expect exchange("c", "rating 40\n") == "ok rating_n=40"
     expect exchange("a", "speed 25\n") == stopped
     expect exchange("b", "speed 25\n").starts_with("ok ")
   })

@@ -72,13 +72,18 @@ fn run(edit connection: Connection, clock: TunnelClock, script: Script, request:
   claim before Tunnel.request(_, _, _) { request is :set_speed(_) | :set_angle(_) | :sweep(_) }
   claim before run_sweep(_, _, sender, plan) { sender == script and request == :sweep(plan) }
 
-  // It's made in this script's name, and a speed goes by the rule about stops.
+  // It's made in this script's name, and a speed, an angle or a rating goes by the rule about
+  // stops.
   claim before must_be_allowed(_, _, sender, _) { sender == script }
   claim before Lab.set_speed(_, sender, _, speed) {
     sender == script and request == :set_speed(speed)
   }
 
+  claim before Lab.set_angle(_, sender, _, _) { sender == script }
+  claim before Lab.set_rating(_, sender, _, _) { sender == script }
   claim if succeeds and request is :set_speed(_) { Lab.set_speed returned _ }
+  claim if succeeds and request is :set_angle(_) { Lab.set_angle returned _ }
+  claim if succeeds and request is :set_rating(_) { Lab.set_rating returned _ }
 
   // It's only answered with `ok` if the tunnel accepted that change.
   claim if succeeds and request is :set_speed(_) { Tunnel.set_speed returned _ }
@@ -107,8 +112,8 @@ fn run(edit connection: Connection, clock: TunnelClock, script: Script, request:
     :describe_tap(tap) => reply.tap_description(tap)
     :show_limit(angle) => shared_state.read(Shared, state => reply.limit(state.tunnel, angle))
     :show_rating => shared_state.read(Shared, state => reply.rating(state.tunnel))
-    :set_rating(rating) => change(clock, script, (state, _, now) => {
-      state.tunnel.set_rating(now, rating)
+    :set_rating(rating) => change(clock, script, (state, sender, now) => {
+      state.set_rating(sender else panic("a command has a sender"), now, rating)
       reply.rating(state.tunnel)
     })
     :status => shared_state.read(Shared, state => reply.status(state.tunnel, clock.now()))
@@ -119,8 +124,8 @@ fn run(edit connection: Connection, clock: TunnelClock, script: Script, request:
         reply.accepted(state.tunnel, now)
       })
     }
-    :set_angle(angle) => change(clock, script, (state, _, now) => {
-      state.tunnel.set_angle(now, angle)
+    :set_angle(angle) => change(clock, script, (state, sender, now) => {
+      state.set_angle(sender else panic("a command has a sender"), now, angle)
       reply.accepted(state.tunnel, now)
     })
     :zero => change(clock, script, (state, _, now) => {
