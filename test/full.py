@@ -1,0 +1,64 @@
+#!/usr/bin/env python3
+"""Checks that a stop bars every earlier connection, however full the built server is."""
+import contextlib
+import os
+import resource
+import socket
+import subprocess
+import time
+
+PORT = int(os.environ["PORT"])
+STOPPED = "refused stopped another script stopped the fan, so connect again to start it\n"
+FULL = "error full there are too many connections\n"
+FILES, ROOM = 256, 96  # So many files leave room for so many connections.
+
+
+class Script:
+    def __init__(self):
+        self.socket = socket.create_connection(("127.0.0.1", PORT), timeout=60)
+        self.replies = self.socket.makefile()
+
+    def send(self, line):
+        self.socket.sendall(line.encode() + b"\n")
+
+    def ask(self, line):
+        self.send(line)
+        return self.replies.readline()
+
+
+@contextlib.contextmanager
+def small_server():
+    server = subprocess.Popen(
+        [os.environ["PROGRAM"], "--listen", f"127.0.0.1:{PORT}"],
+        stdout=subprocess.PIPE,
+        preexec_fn=lambda: resource.setrlimit(resource.RLIMIT_NOFILE, (FILES, FILES)),
+    )
+    try:
+        assert server.stdout.readline().startswith(b"listening on ")
+        yield server
+    finally:
+        server.kill()
+        server.wait()
+
+
+def active_script():
+    script = Script()
+    assert script.ask("rating").startswith("ok ")
+    return script
+
+
+def stop_while_a_full_server_is_busy():
+    with small_server():
+        operator, other = active_script(), active_script()
+        _silent = [Script() for _ in range(ROOM - 2)]
+        time.sleep(0.2)
+        other.send("\n".join(["angle 180", "angle 0"] * 50))
+        earlier = Script()
+        assert operator.ask("speed 0").startswith("ok ")
+        time.sleep(1)
+        assert (reply := earlier.ask("speed 20")) in [STOPPED, FULL], reply
+        assert " target_speed=0.0 " in operator.ask("status")
+
+
+for _ in range(3):
+    stop_while_a_full_server_is_busy()
