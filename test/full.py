@@ -3,6 +3,7 @@
 import contextlib
 import os
 import resource
+import signal
 import socket
 import subprocess
 import time
@@ -60,5 +61,28 @@ def stop_while_a_full_server_is_busy():
         assert " target_speed=0.0 " in operator.ask("status")
 
 
+# Pausing the server keeps the whole crowd in the system's queue until the stop has been sent.
+def stop_while_a_crowd_is_waiting(active_count, silent_count, crowd_size):
+    with small_server() as server:
+        operator = active_script()
+        others = [active_script() for _ in range(active_count - 1)]
+        others += [Script() for _ in range(silent_count)]
+        time.sleep(0.1)
+        server.send_signal(signal.SIGSTOP)
+        os.waitpid(server.pid, os.WUNTRACED)
+        others += [Script() for _ in range(crowd_size)]
+        operator.send("speed 0")
+        server.send_signal(signal.SIGCONT)
+
+        assert operator.replies.readline().startswith("ok ")
+        for index, script in enumerate(reversed(others)):
+            reply = script.ask(["speed 20", "angle 90", "rating 40"][index % 3])
+            assert reply in [STOPPED, FULL], (active_count, silent_count, crowd_size, reply)
+        assert operator.ask("speed 1").startswith("ok speed=1.0 angle=0.0 ")
+
+
 for _ in range(3):
     stop_while_a_full_server_is_busy()
+for active_count, silent_count in [(1, 40), (1, ROOM - 1), (ROOM // 2, ROOM // 2), (ROOM, 0)]:
+    for crowd_size in [1, 10, 100]:
+        stop_while_a_crowd_is_waiting(active_count, silent_count, crowd_size)
