@@ -8,7 +8,7 @@
 5. Every tap that was filled in is named, and it's filled in only from neighbors that were measured.
 6. Every tap counts toward the force and twist once, in proportion to its area.
 7. Once my `speed 0` gets `ok`, only I, or someone who connects afterwards, can start the fan, ask for
-   a turn or set the rating.
+   a turn or set the rating, however full the server is.
 8. A script that has the tunnel to itself is never refused as `stopped`.
 9. If the blocked taps rule out a recording when I ask for it, I'm told at once.
 10. A sweep that's accepted and left alone records each of its directions once, and its summary gives
@@ -49,8 +49,10 @@
 - A blocked tap gets the mean of the measured taps beside, above and below it on the same face.
 - All scripts share one tunnel, with no sign-in or lock. Each connection counts as a script, so a
   `speed 0` that's left queued on a closed one bars the same program's new connection.
-- A stop first lets in the connections that the system has queued, so that it bars them too. If new
-  ones never let up, it goes ahead after a real second, and one that's still queued isn't barred.
+- A stop first waits for the system's queue of new connections to empty, so that each is barred or
+  turned away. If they don't let up, it goes ahead after a real second, and one that's still queued
+  isn't barred.
+- While a stop is waiting, a connection that's told `error full` is closed at once, so a reset may follow.
 - Of several isolated taps, the first is named, going by face (N, E, S, W), then row, then column.
 - The tunnel keeps running when a script disconnects, and the script takes up a connection until its
   queued commands are done.

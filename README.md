@@ -180,7 +180,8 @@ Each of these holds within the limits under "Where the proofs stop".
 - The rules under "Over time" need a fresh tunnel at the start, and each change to be a permitted one
   (`Lab.may_become`). Both are proved, but joining them to the running server is an argument on paper,
   which assumes that the clock never goes back.
-- To the proofs, a script has connected once the server has picked up its connection.
+- To the proofs, a script has connected once the server has taken it from the system's queue. That it
+  keeps that place in the order until its first command is only tested.
 
 ## What's checked at run time
 - A move doesn't start before the one that it replaces, and a recording isn't accepted before its end.
@@ -201,8 +202,9 @@ Each of these holds within the limits under "Where the proofs stop".
   them with a plain model (src/model.tests) over generated runs of commands.
 - That frequent requests don't hold back a turn, or a fan that's speeding up.
 - That a change interrupts a recording at once, and even if it's undone.
-- That a stop also bars a connection that's still in the system's queue. That relies on how tasks take
-  turns, and test/stops.py tries it on the built server.
+- That a stop also bars a connection that's still in the system's queue, or waiting for room on a full
+  server. The first relies on how tasks take turns. test/stops.py and test/full.py try both on the built
+  server.
 - That a stop in still air interrupts nothing, that the refusal for an isolated tap is sent without a
   wait, which tap it names, and the order of a recording's refusals.
 - That the server takes each of a sweep's steps when it's due, with its own recording's report, even if

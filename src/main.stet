@@ -2,10 +2,12 @@
 
 import cli
 import net
+import serving
 import shared_state
-import tasks
+import sockets { Sockets }
 import server/listener
 import ./lab { Lab }
+import ./lobby { Arrivals, Lobby }
 import ./talk { Shared }
 import ./tower
 import ./tunnel { Tunnel }
@@ -24,16 +26,19 @@ data Options is cli.Cli {
 fn main() {
   Options { listen: address, seed, time_scale } = cli.read<Options>("wind-tunnel")
   clock = TunnelClock.start(time_scale)
-  with Shared = shared_state.new(Lab(new_tunnel(seed))) {
-    has_listened = listener.serve(
-      address.host,
-      address.port,
+  _serving = serving.begin()
+  socket = net.listen(address.host, address.port)
+  bound = Sockets.local_address(socket)?.endpoint() else panic("it's listening on a port")
+  Console.line("listening on {address.line_with_port(bound.port)}")
+
+  with Shared = shared_state.new(Lab(new_tunnel(seed))), Lobby = Arrivals() {
+    listener.serve_on(
+      socket,
       talk.options,
-      port => Console.line("listening on {address.line_with_port(port)}"),
+      () => talk.accept(socket, clock),
       connection => talk.handle_connection(edit connection, clock),
       talk.send_goodbye,
     )
-    if not has_listened { tasks.quit(1) }
   }
 }
 

@@ -6,6 +6,7 @@ import tasks
 import server/listener { Connection }
 import ./command { Command }
 import ./lab { Lab, Script }
+import ./lobby { Lobby }
 import ./plan { Plan }
 import ./recording { Recording, Report, Seconds }
 import ./reply
@@ -27,15 +28,26 @@ pub const options: listener.Options = listener.Options {
   queues_new_callers: false,  // A stop couldn't bar a connection that was being held in line.
 }
 
+// A connection gets its number as it leaves the system's queue, so that a stop bars it however long
+// the listener then takes to find room for it.
+pub fn accept(socket: net.Conn, clock: TunnelClock) -> Net.accept {
+  Lobby.set_accepting(true)
+  accepted = Net.accept(socket)
+  Lobby.set_accepting(false)
+  if accepted is :ok(client) { Lobby.add(client.id(), enroll(clock)) }
+  accepted
+}
+
 pub fn handle_connection(edit connection: Connection, clock: TunnelClock) {
-  // It gets its one number before anything is read, so no command can shake off a bar.
-  claim before enroll(_) { not enroll returned _ and not Reader.next_line called }
-  claim before run(_, _, sender, _) { enroll returned sender }
+  // It collects its one number before anything is read, so no command can shake off a bar.
+  claim never uses enroll
+  claim before script_of(_) { not script_of returned _ and not Reader.next_line called }
+  claim before run(_, _, sender, _) { script_of returned sender }
 
   // Only a shutdown can cut it off between one line and the read of the next.
   claim if fails { fails :draining or Reader.next_line failed _ }
 
-  script = enroll(clock)
+  script = script_of(connection.socket)
   var reader = Reader()
   loop {
     line = reader.next_line(edit connection)
@@ -58,6 +70,10 @@ pub fn handle_connection(edit connection: Connection, clock: TunnelClock) {
 }
 
 fn enroll(clock: TunnelClock) -> Script { change(clock, none, (state, _, _) => state.connect()) }
+
+fn script_of(socket: net.ConnId) -> Script {
+  Lobby.remove(socket) else panic("every connection comes through `accept`")
+}
 
 fn run(edit connection: Connection, clock: TunnelClock, script: Script, request: Command) -> Text {
   // A command makes no change but the one that it asks for. A sweep also stops the fan and zeroes.
@@ -147,20 +163,21 @@ fn run(edit connection: Connection, clock: TunnelClock, script: Script, request:
   }
 }
 
-// A connection is open before the listener hands it over, and a stop has to bar it too. So this
-// lets the other tasks run until no more arrive. The time limit keeps a flood of them from holding
-// off the stop.
+// A connection is open before the listener accepts it, and a stop has to bar it too. So this lets
+// the other tasks run until the listener is asking for more and getting none. The time limit keeps
+// a flood of them from holding off the stop.
 fn admit_new_connections() {
+  _stop = Lobby.begin_stop()
   tasks.limit_waits(1s, () => {
     loop {
-      before = connection_count()
+      (before, was_accepting) = (connection_count(), Lobby.is_accepting())
 
-      // The listener needs a turn to accept one, and its task needs another. The third is a spare.
+      // The listener needs a turn to be woken, and another to accept. The third is a spare.
       for _ in 0..3 {
         if tasks.sleep(0s) is not :woke { return }
       }
 
-      if connection_count() == before { return }
+      if connection_count() == before and (was_accepting or listener.is_draining()) { return }
     }
   })
 }
@@ -317,7 +334,13 @@ fn current_tunnel() -> Tunnel { shared_state.read(Shared, state => state.tunnel)
 // The listener calls this whenever a connection ends, unless handle_connection returned normally.
 pub fn send_goodbye(socket: net.Conn, reason: listener.EndReason) {
   match reason {
-    :full => _ = Net.write(socket, "error full there are too many connections\n")
+    :full => {
+      _ = Net.write(socket, "error full there are too many connections\n")
+
+      // The listener lingers over each one that it turns away, and stops accepting when there are
+      // many. A crowd could then outlast a stop's wait, and get in afterwards.
+      if Lobby.is_stop_waiting() { Net.close(socket) }
+    }
     :too_long => _ = Net.write(socket, "error too_long a line can have {max_line_size} bytes\n")
     :draining => _ = Net.write(socket, "error shutting_down the server is stopping\n")
     :idle | :stopped(_) | :closed | :aborted => {}

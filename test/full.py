@@ -62,25 +62,42 @@ def stop_while_a_full_server_is_busy():
 
 
 # Pausing the server keeps the whole crowd in the system's queue until the stop has been sent.
+def stop_behind_a_crowd(server, operator, crowd_size):
+    server.send_signal(signal.SIGSTOP)
+    os.waitpid(server.pid, os.WUNTRACED)
+    crowd = [Script() for _ in range(crowd_size)]
+    operator.send("speed 0")
+    server.send_signal(signal.SIGCONT)
+    assert operator.replies.readline().startswith("ok ")
+    return crowd
+
+
 def stop_while_a_crowd_is_waiting(active_count, silent_count, crowd_size):
     with small_server() as server:
         operator = active_script()
         others = [active_script() for _ in range(active_count - 1)]
         others += [Script() for _ in range(silent_count)]
         time.sleep(0.1)
-        server.send_signal(signal.SIGSTOP)
-        os.waitpid(server.pid, os.WUNTRACED)
-        others += [Script() for _ in range(crowd_size)]
-        operator.send("speed 0")
-        server.send_signal(signal.SIGCONT)
-
-        assert operator.replies.readline().startswith("ok ")
+        others += stop_behind_a_crowd(server, operator, crowd_size)
         for index, script in enumerate(reversed(others)):
             reply = script.ask(["speed 20", "angle 90", "rating 40"][index % 3])
             assert reply in [STOPPED, FULL], (active_count, silent_count, crowd_size, reply)
         assert operator.ask("speed 1").startswith("ok speed=1.0 angle=0.0 ")
 
 
+# The listener takes its time over turning a crowd away, and room may come free before it's done.
+def make_room_just_after_a_stop(crowd_size):
+    with small_server() as server:
+        operator, *leavers = [active_script() for _ in range(ROOM)]
+        crowd = stop_behind_a_crowd(server, operator, crowd_size)
+        leavers.clear()
+        for script in reversed(crowd):
+            assert (reply := script.ask("speed 20")) in [STOPPED, FULL], reply
+
+
+_, most_files = resource.getrlimit(resource.RLIMIT_NOFILE)
+resource.setrlimit(resource.RLIMIT_NOFILE, (most_files, most_files))
+make_room_just_after_a_stop(3000)
 for _ in range(3):
     stop_while_a_full_server_is_busy()
 for active_count, silent_count in [(1, 40), (1, ROOM - 1), (ROOM // 2, ROOM // 2), (ROOM, 0)]:
