@@ -128,8 +128,8 @@ Each of these holds within the limits under "Where the proofs stop".
   get to where they were going. Each may also end a sweep.
 - Repeating a speed, an angle, a rating or a block changes nothing in the tunnel.
 - No other command makes these changes, except that a sweep sets the speed and the angle, and zeroes.
-- Only a shutdown cuts a connection off during a command or its reply. That the next line can still be
-  read after its script has left is only tested.
+- After each line the server goes on to read the next, unless it was an unknown command or the server
+  is shutting down. That the read still works once the script has left is only tested.
 
 **Over time, whatever scripts and sweeps do** (src/history.stet, src/motion.stet)
 - After a stop, a new speed above 0, a new angle or a new rating only comes from the script that
@@ -172,7 +172,8 @@ Each of these holds within the limits under "Where the proofs stop".
 - The latest 20 sweeps, and no others, can be found by their numbers.
 
 **Where the proofs stop**
-- They're about calls that return, and don't rule out a panic, which would end one connection.
+- They're about calls that return, and don't rule out a panic. One in a command would end just that
+  connection.
 - A change only gets `ok` if the tunnel's rule accepted it. But it's only tested that the server then
   keeps the change, and that it adds no refusal of its own to a command, a recording or a sweep.
 - They take as given the table of speed limits, the taps' areas, offsets and neighbors, and what a
@@ -180,8 +181,8 @@ Each of these holds within the limits under "Where the proofs stop".
 - The rules under "Over time" need a fresh tunnel at the start, and each change to be a permitted one
   (`Lab.may_become`). Both are proved, but joining them to the running server is an argument on paper,
   which assumes that the clock never goes back.
-- To the proofs, a script has connected once the server has taken it from the system's queue. That it
-  keeps that place in the order until its first command is only tested.
+- To the proofs, a script has connected once the server has taken it from the system's queue. That its
+  commands are then put down to that same connection is only tested.
 
 ## What's checked at run time
 - A move doesn't start before the one that it replaces, and a recording isn't accepted before its end.

@@ -44,7 +44,8 @@ pub fn handle_connection(edit connection: Connection, clock: TunnelClock) {
   claim before script_of(_) { not script_of returned _ and not Reader.next_line called }
   claim before run(_, _, sender, _) { script_of returned sender }
 
-  // Only a shutdown can cut it off between one line and the read of the next.
+  // Only an unknown command or a shutdown can end it between one line and the read of the next.
+  claim if succeeds { command.parse failed :unknown_command }
   claim if fails { fails :draining or Reader.next_line failed _ }
 
   script = script_of(connection.socket)
