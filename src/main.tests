@@ -13,13 +13,16 @@ fn with_server(scenario: fn()) {
   scenarios.run(main, settings: ["--listen", "127.0.0.1:8090"], scenario)
 }
 
-// Sends text on the named connection, which stays open, and returns the next reply.
-fn exchange(connection: Str, text: Str) -> Text {
+// Sends a line on the named connection, which stays open, and returns the next reply.
+fn ask(connection: Str, line: Str) -> Text { send_and_read(connection, "{line}\n") }
+
+// Waits for the reply to a line that was sent earlier.
+fn next_reply(connection: Str) -> Text { send_and_read(connection, "") }
+
+fn send_and_read(connection: Str, text: Str) -> Text {
   reply = write_bytes_until(connection, text, 10m, so_far => so_far.bytes().ends_with("\n"))
   reply.bytes().utf8_lossy().trim()
 }
-
-fn ask(line: Str) -> Text { exchange("script", "{line}\n") }
 
 fn field_in(reply: Str, key: Str) -> Text {
   field = reply.words().first_where(word => word.starts_with("{key}=")) else panic("no such field")
@@ -36,25 +39,26 @@ fn tenths_in(reply: Str, key: Str) -> Int {
 
 test "a tap is described" with scenarios {
   with_server(() => {
-    expect ask("tap N6D") == "ok tap=N6D height_mm=575 offset_mm=68 area_mm2=1200 neighbors=N5D,N6C"
+    expect ask("a", "tap N6D")
+      == "ok tap=N6D height_mm=575 offset_mm=68 area_mm2=1200 neighbors=N5D,N6C"
   })
 }
 
 test "the speed limit depends on the angle" with scenarios {
   with_server(() => {
-    expect ask("limit 0") == "ok angle=0.0 limit=22.3"
-    expect ask("limit 22.5") == "ok angle=22.5 limit=23.1"
-    expect ask("limit 270") == "ok angle=270.0 limit=30.0"
+    expect ask("a", "limit 0") == "ok angle=0.0 limit=22.3"
+    expect ask("a", "limit 22.5") == "ok angle=22.5 limit=23.1"
+    expect ask("a", "limit 270") == "ok angle=270.0 limit=30.0"
   })
 }
 
 test "the fan and the table take time to get there" with scenarios {
   with_server(() => {
-    expect ask("angle 45") == "ok speed=0.0 angle=45.0 settles_in=7.5"
-    expect ask("wait") == "ok speed=0.0 angle=45.0"
-    expect ask("speed 12") == "ok speed=12.0 angle=45.0 settles_in=9.0"
+    expect ask("a", "angle 45") == "ok speed=0.0 angle=45.0 settles_in=7.5"
+    expect ask("a", "wait") == "ok speed=0.0 angle=45.0"
+    expect ask("a", "speed 12") == "ok speed=12.0 angle=45.0 settles_in=9.0"
     wait(1925ms)  // `ask` has already taken 100 ms, so this is halfway from 4.0 m/s to 4.1.
-    expect ask("status")
+    expect ask("a", "status")
       == "ok speed=4.1 angle=45.0 target_speed=12.0 target_angle=45.0 settles_in=7.0"
         + " air=moving zero_expires_in=none blocked=N5B,E2D"
   })
@@ -63,20 +67,21 @@ test "the fan and the table take time to get there" with scenarios {
 test "an overload is refused whichever of speed and angle comes last" with scenarios {
   with_server(() => {
     refusal = "refused overload 28.0 m/s is over the limit of 22.3 m/s at 0.0 degrees"
-    expect ask("speed 28") == refusal
-    expect ask("angle 90").starts_with("ok ")
-    expect ask("speed 28").starts_with("ok ")
-    expect ask("angle 0") == refusal
-    expect ask("wait") == "ok speed=28.0 angle=90.0"
-    expect ask("speed 30.1") == "error bad_argument give a speed from 0 to 30 m/s, in steps of 0.1"
+    expect ask("a", "speed 28") == refusal
+    expect ask("a", "angle 90").starts_with("ok ")
+    expect ask("a", "speed 28").starts_with("ok ")
+    expect ask("a", "angle 0") == refusal
+    expect ask("a", "wait") == "ok speed=28.0 angle=90.0"
+    expect ask("a", "speed 30.1")
+      == "error bad_argument give a speed from 0 to 30 m/s, in steps of 0.1"
   })
 }
 
 test "two scripts can't make an overload between them" with scenarios {
   with_server(() => {
-    expect ask("angle 90").starts_with("ok ")
-    lines = ["speed 28\n", "angle 0\n"]
-    replies = simulate(only: [], () => tasks.map_index(2, i => exchange("script-{i}", lines[i])))
+    expect ask("a", "angle 90").starts_with("ok ")
+    lines = ["speed 28", "angle 0"]
+    replies = simulate(only: [], () => tasks.map_index(2, i => ask("script-{i}", lines[i])))
     expect replies.count(reply => reply.starts_with("ok ")) == 1
     expect replies.count(reply => reply.starts_with("refused overload ")) == 1
   })
@@ -84,38 +89,38 @@ test "two scripts can't make an overload between them" with scenarios {
 
 test "a wait follows another script's change" with scenarios {
   with_server(() => {
-    expect ask("speed 10").starts_with("ok ")
+    expect ask("a", "speed 10").starts_with("ok ")
     expect write_bytes("waiter", "wait\n", 7s).bytes() == ""
-    expect ask("speed 20").starts_with("ok ")
+    expect ask("a", "speed 20").starts_with("ok ")
     expect write_bytes("waiter", "", 7s).bytes() == ""
-    expect exchange("waiter", "") == "ok speed=20.0 angle=0.0"
+    expect next_reply("waiter") == "ok speed=20.0 angle=0.0"
   })
 }
 
 test "zeroing is refused from when the fan is started until the air has died down" with scenarios {
   with_server(() => {
     refusal = "refused air_moving set the speed to 0 and wait before zeroing"
-    expect ask("zero") == "ok zero_expires_in=600.0"
-    expect ask("speed 10").starts_with("ok ")
-    expect ask("zero") == refusal
-    expect ask("wait").starts_with("ok ")
-    expect ask("speed 0").starts_with("ok ")
+    expect ask("a", "zero") == "ok zero_expires_in=600.0"
+    expect ask("a", "speed 10").starts_with("ok ")
+    expect ask("a", "zero") == refusal
+    expect ask("a", "wait").starts_with("ok ")
+    expect ask("a", "speed 0").starts_with("ok ")
     wait(6s)
-    expect ask("status").starts_with("ok speed=0.0 ")
-    expect ask("zero") == refusal
-    expect ask("wait").starts_with("ok ")
-    expect ask("zero") == "ok zero_expires_in=600.0"
-    expect ask("status").ends_with(" air=still zero_expires_in=599.9 blocked=N5B,E2D")
+    expect ask("a", "status").starts_with("ok speed=0.0 ")
+    expect ask("a", "zero") == refusal
+    expect ask("a", "wait").starts_with("ok ")
+    expect ask("a", "zero") == "ok zero_expires_in=600.0"
+    expect ask("a", "status").ends_with(" air=still zero_expires_in=599.9 blocked=N5B,E2D")
   })
 }
 
 test "a recording waits for the tunnel to settle, and then for its own length" with scenarios {
   with_server(() => {
-    expect ask("zero").starts_with("ok ")
-    expect ask("angle 30").starts_with("ok ")
+    expect ask("a", "zero").starts_with("ok ")
+    expect ask("a", "angle 30").starts_with("ok ")
     since = checkpoint()
-    expect ask("speed 20").starts_with("ok ")
-    expect ask("record 10").starts_with("ok speed=20.0 angle=30.0 force_n=22.")
+    expect ask("a", "speed 20").starts_with("ok ")
+    expect ask("a", "record 10").starts_with("ok speed=20.0 angle=30.0 force_n=22.")
 
     // The turn takes 3 s, the fan 10 s and the settling 3 s. The turn began 100 ms before `since`,
     // and `ask` returns 100 ms late. A timer can round up by a millisecond.
@@ -125,22 +130,22 @@ test "a recording waits for the tunnel to settle, and then for its own length" w
 
 test "a recording is refused without a fresh zero" with scenarios {
   with_server(() => {
-    expect ask("record") == "refused not_zeroed the sensors haven't been zeroed"
-    expect ask("zero").starts_with("ok ")
+    expect ask("a", "record") == "refused not_zeroed the sensors haven't been zeroed"
+    expect ask("a", "zero").starts_with("ok ")
     wait(596s)
-    expect ask("record")
+    expect ask("a", "record")
       == "refused zero_expired the zero would be too old by the end of the recording"
-    expect ask("zero").starts_with("ok ")
-    expect ask("record").starts_with("ok speed=0.0 angle=0.0 force_n=0.000 ")
+    expect ask("a", "zero").starts_with("ok ")
+    expect ask("a", "record").starts_with("ok speed=0.0 angle=0.0 force_n=0.000 ")
   })
 }
 
 test "another script's change ends a recording at once" with scenarios {
   with_server(() => {
-    expect ask("zero").starts_with("ok ")
-    expect ask("speed 10").starts_with("ok ")
+    expect ask("a", "zero").starts_with("ok ")
+    expect ask("a", "speed 10").starts_with("ok ")
     expect write_bytes("recorder", "record 60\n", each(1s, 30s)).bytes() == ""
-    expect ask("speed 0").starts_with("ok ")
+    expect ask("a", "speed 0").starts_with("ok ")
     expect write_bytes("recorder", "", 10ms).bytes()
       == "refused interrupted the tunnel was changed before the recording was done\n"
   })
@@ -148,10 +153,10 @@ test "another script's change ends a recording at once" with scenarios {
 
 test "recordings that race with a turn are of the new angle, or are refused" with scenarios {
   with_server(() => {
-    expect ask("zero").starts_with("ok ")
-    expect ask("speed 20").starts_with("ok ")
-    lines = ["record 1\n", "angle 90\n", "record 1\n"]
-    replies = simulate(only: [], () => tasks.map_index(3, i => exchange("script-{i}", lines[i])))
+    expect ask("a", "zero").starts_with("ok ")
+    expect ask("a", "speed 20").starts_with("ok ")
+    lines = ["record 1", "angle 90", "record 1"]
+    replies = simulate(only: [], () => tasks.map_index(3, i => ask("script-{i}", lines[i])))
     expect replies[1].starts_with("ok ")
     for reply in [replies[0], replies[2]] {
       if reply.starts_with("refused interrupted ") { continue }
@@ -165,33 +170,32 @@ test "recordings that race with a turn are of the new angle, or are refused" wit
 
 test "a result names the taps that are blocked, and needs a neighbor for each" with scenarios {
   with_server(() => {
-    expect ask("zero").starts_with("ok ")
-    expect ask("speed 10").starts_with("ok ")
-    expect ask("record 1").ends_with(" substituted=N5B,E2D")
-    expect ask("unblock N5B") == "ok blocked=E2D"
-    expect ask("block E1D") == "ok blocked=E1D,E2D"
-    expect ask("record 1").ends_with(" substituted=E1D,E2D")
-    expect ask("block E1C") == "ok blocked=E1C,E1D,E2D"
-    expect ask("record 1") == "refused isolated_tap E1D and all its neighbors are blocked"
+    expect ask("a", "zero").starts_with("ok ")
+    expect ask("a", "speed 10").starts_with("ok ")
+    expect ask("a", "record 1").ends_with(" substituted=N5B,E2D")
+    expect ask("a", "unblock N5B") == "ok blocked=E2D"
+    expect ask("a", "block E1D") == "ok blocked=E1D,E2D"
+    expect ask("a", "record 1").ends_with(" substituted=E1D,E2D")
+    expect ask("a", "block E1C") == "ok blocked=E1C,E1D,E2D"
+    expect ask("a", "record 1") == "refused isolated_tap E1D and all its neighbors are blocked"
   })
 }
 
 test "a time scale speeds up the moves, the recordings and the zero's aging alike" with scenarios {
   scenarios.run(main, settings: ["--listen", "127.0.0.1:8090", "--time-scale", "10"], () => {
-    expect ask("zero") == "ok zero_expires_in=600.0"
-    expect write_bytes("script", "speed 14\n", 1s).bytes()
-      == "ok speed=14.0 angle=0.0 settles_in=10.0\n"
-    expect write_bytes("script", "record 20\n", 2800ms).bytes() == ""
-    expect write_bytes("script", "", 200ms).bytes().starts_with("ok speed=14.0 angle=0.0 force_n=")
+    expect ask("a", "zero") == "ok zero_expires_in=600.0"
+    expect write_bytes("a", "speed 14\n", 1s).bytes() == "ok speed=14.0 angle=0.0 settles_in=10.0\n"
+    expect write_bytes("a", "record 20\n", 2800ms).bytes() == ""
+    expect write_bytes("a", "", 200ms).bytes().starts_with("ok speed=14.0 angle=0.0 force_n=")
     wait(57s)
-    expect ask("record 1").starts_with("refused zero_expired ")
+    expect ask("a", "record 1").starts_with("refused zero_expired ")
   })
 }
 
 test "a bad argument or a blank line leaves the connection open" with scenarios {
   with_server(() => {
-    expect ask("tap N9Z") == "error bad_argument give a tap from N1A to W6D"
-    expect ask("\r\n \ntap N1A\r").starts_with("ok tap=N1A ")
+    expect ask("a", "tap N9Z") == "error bad_argument give a tap from N1A to W6D"
+    expect ask("a", "\r\n \ntap N1A\r").starts_with("ok tap=N1A ")
   })
 }
 
@@ -209,22 +213,22 @@ test "an unknown command or a long line closes the connection" with scenarios {
 
 test "a shutdown doesn't wait for a client that is idle or waiting" with scenarios {
   with_server(() => {
-    expect ask("tap N1A").starts_with("ok ")
-    expect ask("speed 20").starts_with("ok ")
+    expect ask("a", "tap N1A").starts_with("ok ")
+    expect ask("a", "speed 20").starts_with("ok ")
     expect write_bytes("waiter", "wait\n", 1s).bytes() == ""
     since = checkpoint()
     send_sigterm()
     expect since.exit_codes() == [0]
     expect checkpoint().at - since.at < 1000
-    expect exchange("waiter", "") == "error shutting_down the server is stopping"
+    expect next_reply("waiter") == "error shutting_down the server is stopping"
   })
 }
 
 test "every kind of change interrupts a recording, even in its last second" with scenarios {
   with_server(() => {
-    expect ask("zero").starts_with("ok ")
+    expect ask("a", "zero").starts_with("ok ")
     expect write_bytes("recorder", "record 300\n", each(1s, 299s)).bytes() == ""
-    expect ask(each("speed 0.1", "angle 0.1", "zero", "block N1A", "unblock N5B", "rating 29"))
+    expect ask("a", each("speed 0.1", "angle 0.1", "zero", "block N1A", "unblock N5B", "rating 29"))
       .starts_with("ok ")
     expect write_bytes("recorder", "", 10ms).bytes().starts_with("refused interrupted ")
   })
@@ -232,30 +236,30 @@ test "every kind of change interrupts a recording, even in its last second" with
 
 test "a question, a refusal or a repeated request leaves a recording alone" with scenarios {
   with_server(() => {
-    expect ask("zero").starts_with("ok ")
-    expect ask("speed 10").starts_with("ok ")
+    expect ask("a", "zero").starts_with("ok ")
+    expect ask("a", "speed 10").starts_with("ok ")
     expect write_bytes("recorder", "record 20\n", 10s).bytes() == ""
     for line in ["status", "limit 90", "tap N1A", "wait", "record 1"] {
-      expect ask(line).starts_with("ok ")
+      expect ask("a", line).starts_with("ok ")
     }
 
     for line in ["speed 10", "angle 0", "block N5B", "unblock N1A"] {
-      expect ask(line).starts_with("ok ")
+      expect ask("a", line).starts_with("ok ")
     }
 
-    for line in ["speed 30", "zero"] { expect ask(line).starts_with("refused ") }
-    expect exchange("recorder", "").starts_with("ok speed=10.0 angle=0.0 force_n=")
+    for line in ["speed 30", "zero"] { expect ask("a", line).starts_with("refused ") }
+    expect next_reply("recorder").starts_with("ok speed=10.0 angle=0.0 force_n=")
   })
 }
 
 test "the longest recording takes its five minutes, and finds the pattern's loads" with scenarios {
   with_server(() => {
     for line in ["unblock N5B", "unblock E2D", "zero", "angle 202.5", "speed 23", "wait"] {
-      expect ask(line).starts_with("ok ")
+      expect ask("a", line).starts_with("ok ")
     }
 
-    expect write_bytes("script", "record 300\n", 299_900ms).bytes() == ""
-    reply = write_bytes("script", "", 200ms).bytes().utf8_lossy().trim()
+    expect write_bytes("a", "record 300\n", 299_900ms).bytes() == ""
+    reply = write_bytes("a", "", 200ms).bytes().utf8_lossy().trim()
     truth = pattern.true_loads(230, 2025)
     expect (number_in(reply, "force_east_n") - F64(truth.east_nn) / 1e9).abs() < 0.02
     expect (number_in(reply, "force_north_n") - F64(truth.north_nn) / 1e9).abs() < 0.02
@@ -265,8 +269,8 @@ test "the longest recording takes its five minutes, and finds the pattern's load
 
 test "a zero that races with the fan's start is either kept or refused" with scenarios {
   with_server(() => {
-    lines = ["zero\n", "speed 10\n", "zero\n"]
-    replies = simulate(only: [], () => tasks.map_index(3, i => exchange("script-{i}", lines[i])))
+    lines = ["zero", "speed 10", "zero"]
+    replies = simulate(only: [], () => tasks.map_index(3, i => ask("script-{i}", lines[i])))
     zeros = [replies[0], replies[2]]
     expect replies[1].starts_with("ok ")
     expect zeros.all(
@@ -274,8 +278,8 @@ test "a zero that races with the fan's start is either kept or refused" with sce
     )
 
     // Whichever came first, the server remembers what it told them.
-    expect ask("zero").starts_with("refused air_moving ")
-    expect ask("status").contains(" zero_expires_in=none ")
+    expect ask("a", "zero").starts_with("refused air_moving ")
+    expect ask("a", "status").contains(" zero_expires_in=none ")
       == zeros.all(reply => reply.starts_with("refused "))
   })
 }
@@ -295,8 +299,8 @@ test "the seed picks the sensors, whose drift is the only suction in still air" 
   expected = sinking_taps(2)
   expect not sinking_taps(1).any(name => expected.has(name))
   scenarios.run(main, settings: ["--listen", "127.0.0.1:8090", "--seed", "2"], () => {
-    expect ask("zero").starts_with("ok ")
-    reply = ask("record 300")
+    expect ask("a", "zero").starts_with("ok ")
+    reply = ask("a", "record 300")
     expect expected.any(name => reply.contains(" peak_tap={name} "))
 
     // The fastest drift is 0.35 Pa in five minutes, which may round either way.
@@ -304,12 +308,12 @@ test "the seed picks the sensors, whose drift is the only suction in still air" 
   })
 }
 
-// Sends the two lines by turns, at even gaps. Each has its own connection, since an exchange takes
+// Sends the two lines by turns, at even gaps. Each has its own connection, since `ask` takes
 // 100 ms. So this returns 100 ms after the last one is sent.
 fn alternate(lines: [Str; 2], gap: Duration, length: Duration) {
   replies = tasks.map_index(length / gap + 1, i => {
     _ = tasks.sleep(gap * i)
-    exchange("trimmer-{i}", "{lines[i % 2]}\n")
+    ask("trimmer-{i}", lines[i % 2])
   })
 
   expect replies.all(reply => reply.starts_with("ok "))
@@ -317,10 +321,10 @@ fn alternate(lines: [Str; 2], gap: Duration, length: Duration) {
 
 test "the fan stops on time while other scripts keep adjusting the angle" with scenarios {
   with_server(() => {
-    for line in ["speed 4", "wait", "speed 0"] { expect ask(line).starts_with("ok ") }
+    for line in ["speed 4", "wait", "speed 0"] { expect ask("a", line).starts_with("ok ") }
     alternate(["angle 0.1", "angle 0.2"], 40ms, 5s)
-    expect ask("status").starts_with("ok speed=0.0 ")
-    expect ask("zero") == "ok zero_expires_in=600.0"
+    expect ask("a", "status").starts_with("ok speed=0.0 ")
+    expect ask("a", "zero") == "ok zero_expires_in=600.0"
   })
 }
 
@@ -328,14 +332,14 @@ test "the fan stops on time while other scripts keep adjusting the angle" with s
 test "the fan keeps its pace while its target is trimmed" with scenarios {
   with_server(() => {
     alternate(["speed 15", "speed 15.1"], each(40ms, 80ms), 2s)
-    expect 4.1 <= number_in(ask("status"), "speed") <= 4.3
+    expect 4.1 <= number_in(ask("a", "status"), "speed") <= 4.3
   })
 }
 
 test "the table keeps its pace while its target is trimmed" with scenarios {
   with_server(() => {
     alternate(["angle 90", "angle 90.1"], 8ms, 1s)
-    expect 10.9 <= number_in(ask("status"), "angle") <= 11.1
+    expect 10.9 <= number_in(ask("a", "status"), "angle") <= 11.1
   })
 }
 
@@ -358,13 +362,13 @@ fn replies_within(time: Duration, connection: Str, text: Str) -> List<Text> {
 test "a stop holds against the speed that a killed script left queued" with scenarios {
   with_server(() => {
     connect(["a", "b"])
-    for line in ["zero", "speed 10", "wait"] { expect exchange("a", "{line}\n").starts_with("ok ") }
+    for line in ["zero", "speed 10", "wait"] { expect ask("a", line).starts_with("ok ") }
     expect replies_within(10ms, "a", "record 300\nspeed 20\n") == []
     close("a")
     wait(3s)
-    expect exchange("b", "speed 0\n") == "ok speed=0.0 angle=0.0 settles_in=8.0"
+    expect ask("b", "speed 0") == "ok speed=0.0 angle=0.0 settles_in=8.0"
     wait(20s)
-    expect exchange("b", "status\n").starts_with(
+    expect ask("b", "status").starts_with(
       "ok speed=0.0 angle=0.0 target_speed=0.0 target_angle=0.0 settles_in=0.0 air=still "
     )
   })
@@ -375,7 +379,7 @@ test "a stop holds against a speed that's queued behind a wait" with scenarios {
     connect(["a", "b"])
     expect replies_within(2s, "a", "speed 20\nwait\nspeed 21\n")
       == ["ok speed=20.0 angle=0.0 settles_in=13.0"]
-    expect exchange("b", "speed 0\n").starts_with("ok ")
+    expect ask("b", "speed 0").starts_with("ok ")
     expect replies_within(10s, "a", "") == ["ok speed=0.0 angle=0.0", stopped]
   })
 }
@@ -384,25 +388,25 @@ test "a stop in still air interrupts nothing, and bars the others for good" with
   with_server(() => {
     connect(["a", "b"])
     expect replies_within(5s, "a", "zero\nrecord 10\nspeed 20\n") == ["ok zero_expires_in=600.0"]
-    expect exchange("b", "speed 0\n") == "ok speed=0.0 angle=0.0 settles_in=0.0"
+    expect ask("b", "speed 0") == "ok speed=0.0 angle=0.0 settles_in=0.0"
     [recorded, refused] = replies_within(10s, "a", "") else panic("each line gets a reply")
     expect recorded.starts_with("ok speed=0.0 angle=0.0 force_n=")
     expect refused == stopped
 
     // The bar comes before an overload, leaves the zero and the taps free, and outlasts the fan's
     // next start.
-    expect exchange("a", "speed 25\n") == stopped
-    expect exchange("a", "speed 31\n").starts_with("error bad_argument ")
-    expect exchange("a", "angle 90\n") == stopped
-    for line in ["zero", "block W1A"] { expect exchange("a", "{line}\n").starts_with("ok ") }
-    expect exchange("b", "speed 10\n").starts_with("ok ")
-    expect exchange("a", "speed 10\n") == stopped
+    expect ask("a", "speed 25") == stopped
+    expect ask("a", "speed 31").starts_with("error bad_argument ")
+    expect ask("a", "angle 90") == stopped
+    for line in ["zero", "block W1A"] { expect ask("a", line).starts_with("ok ") }
+    expect ask("b", "speed 10").starts_with("ok ")
+    expect ask("a", "speed 10") == stopped
 
     // A barred script can stop the fan too, but that doesn't lift its own bar.
-    expect exchange("a", "speed 0\n").starts_with("ok ")
-    expect exchange("a", "speed 10\n") == stopped
-    expect exchange("b", "speed 10\n") == stopped
-    expect exchange("c", "speed 10\n").starts_with("ok ")
+    expect ask("a", "speed 0").starts_with("ok ")
+    expect ask("a", "speed 10") == stopped
+    expect ask("b", "speed 10") == stopped
+    expect ask("c", "speed 10").starts_with("ok ")
   })
 }
 
@@ -412,7 +416,7 @@ test "a script's own stop doesn't bar it" with scenarios {
     lines = "zero\nspeed 20\nrecord 1\nspeed 0\nwait\nzero\nspeed 20\nrecord 1\n"
     var replies = replies_within(1s, "a", lines)
     for _ in 0..9 {
-      expect exchange("b", "status\n").starts_with("ok ")
+      expect ask("b", "status").starts_with("ok ")
       replies += replies_within(5s, "a", "")
     }
 
@@ -456,8 +460,8 @@ test "a script is refused as stopped just if another has stopped the fan since i
       }
 
       is_stop = step is :stop(_) | :speed(_, 0)
-      if step is :rating(_, _) { _ = exchange(who.name, "wait\n") }  // The actual wind counts too.
-      reply = exchange(who.name, "{line}\n")
+      if step is :rating(_, _) { _ = ask(who.name, "wait") }  // The actual wind counts too.
+      reply = ask(who.name, line)
       if barred.has(who) and not is_stop {
         expect reply == stopped
       } else if wanted.speed > strength.speed_limit(wanted.rating, wanted.angle) {
@@ -468,16 +472,16 @@ test "a script is refused as stopped just if another has stopped the fan since i
       }
 
       if is_stop { barred += Who.all.filter(other => other != who) }
-      expect exchange(who.name, "status\n")
+      expect ask(who.name, "status")
         .contains(" target_speed={tenths(target.speed)} target_angle={tenths(target.angle)} ")
-      expect exchange(who.name, "rating\n") == "ok rating_n={target.rating}"
+      expect ask(who.name, "rating") == "ok rating_n={target.rating}"
     }
   })
 }
 
 test "the fan stays off after a stop, whatever the scripts that race with it send" with scenarios {
   with_server(() => {
-    for line in ["zero", "speed 5"] { expect ask(line).starts_with("ok ") }
+    for line in ["zero", "speed 5"] { expect ask("a", line).starts_with("ok ") }
     connect(["script-0", "script-1", "script-2"])
     ahead = each("", "wait\n", "record 1\n", "speed 0\n", "angle 90\n")
     lines: List<Text> = ["{ahead}speed 10\n", "speed 0\n", "speed 12\nwait\nspeed 14\n"]
@@ -485,22 +489,22 @@ test "the fan stays off after a stop, whatever the scripts that race with it sen
       simulate(only: [], () => tasks.map_index(3, i => replies_within(30s, "script-{i}", lines[i])))
     expect replies.map(each_reply => each_reply.size) == lines.map(text => text.count("\n"))
     expect replies[1][0].starts_with("ok ")
-    expect ask("status").contains(" target_speed=0.0 ")
-    expect ask("zero").starts_with("ok ")
+    expect ask("a", "status").contains(" target_speed=0.0 ")
+    expect ask("a", "zero").starts_with("ok ")
   })
 }
 
 test "a recording that the blocked taps rule out is refused at once" with scenarios {
   with_server(() => {
-    for tap in ["N1A", "N1B", "N2A"] { expect ask("block {tap}").starts_with("ok ") }
-    expect ask("record 300").starts_with("refused not_zeroed ")
-    for line in ["zero", "speed 20"] { expect ask(line).starts_with("ok ") }
-    expect replies_within(50ms, "script", "record 300\n")
+    for tap in ["N1A", "N1B", "N2A"] { expect ask("a", "block {tap}").starts_with("ok ") }
+    expect ask("a", "record 300").starts_with("refused not_zeroed ")
+    for line in ["zero", "speed 20"] { expect ask("a", line).starts_with("ok ") }
+    expect replies_within(50ms, "a", "record 300\n")
       == ["refused isolated_tap N1A and all its neighbors are blocked"]
-    expect 0.0 < number_in(ask("status"), "speed") < 1.0
+    expect 0.0 < number_in(ask("a", "status"), "speed") < 1.0
 
-    expect ask("unblock N1B").starts_with("ok ")
-    reply = ask("record 1")
+    expect ask("a", "unblock N1B").starts_with("ok ")
+    reply = ask("a", "record 1")
     expect reply.starts_with("ok speed=20.0 angle=0.0 ")
     expect reply.ends_with(" substituted=N1A,N2A,N5B,E2D")
   })
@@ -511,10 +515,10 @@ const interrupted = "refused interrupted the tunnel was changed before the recor
 test "a sweep slows for the angles that it passes, and takes the tunnel as it finds it"
     with scenarios {
   with_server(() => {
-    expect ask("sweep 28 90 270 180 1")
+    expect ask("a", "sweep 28 90 270 180 1")
       .contains(" state=done speed=28.0 from=90.0 step=180.0 seconds=1 recorded=2 ")
-    for line in ["speed 30", "wait"] { expect ask(line).starts_with("ok ") }
-    expect ask("sweep 20 0 0 10 1").starts_with(
+    for line in ["speed 30", "wait"] { expect ask("a", line).starts_with("ok ") }
+    expect ask("a", "sweep 20 0 0 10 1").starts_with(
       "ok sweep=2 state=done speed=20.0 from=0.0 step=10.0 seconds=1 recorded=1 directions=1 zeros=1 "
     )
   })
@@ -523,8 +527,8 @@ test "a sweep slows for the angles that it passes, and takes the tunnel as it fi
 test "a sweep zeroes again when it has to, and only then" with scenarios {
   (seconds, zeros) = each((250, 1), (300, 2))
   with_server(() => {
-    expect replies_within(6m, "script", "sweep 20 0 10 10 {seconds}\n") == []
-    expect exchange("script", "").starts_with(
+    expect replies_within(6m, "a", "sweep 20 0 10 10 {seconds}\n") == []
+    expect next_reply("a").starts_with(
       "ok sweep=1 state=done speed=20.0 from=0.0 step=10.0 seconds={seconds} recorded=2 directions=2 zeros={zeros} "
     )
   })
@@ -532,9 +536,9 @@ test "a sweep zeroes again when it has to, and only then" with scenarios {
 
 test "a sweep sends the earlier replies first, and holds back the later lines" with scenarios {
   with_server(() => {
-    expect replies_within(17s, "script", "limit 0\nsweep 20 0 0 10\nstatus\n")
+    expect replies_within(17s, "a", "limit 0\nsweep 20 0 0 10\nstatus\n")
       == ["ok angle=0.0 limit=22.3"]
-    [summary, status] = replies_within(2s, "script", "") else panic("each line gets a reply")
+    [summary, status] = replies_within(2s, "a", "") else panic("each line gets a reply")
     expect summary.starts_with("ok sweep=1 state=done ")
     expect status.starts_with("ok speed=20.0 angle=0.0 target_speed=0.0 target_angle=0.0 ")
   })
@@ -546,14 +550,14 @@ test "a stop or a change ends a sweep at once, at any stage, and the tunnel stay
   line = each("speed 0", "speed 0.1", "angle 0.1", "block N1A", "unblock N5B", "rating 29")
   delay = each(1s, 7s, 12s, 20s, 23s, 27s)
   with_server(() => {
-    for earlier in ["speed 10", "wait"] { expect ask(earlier).starts_with("ok ") }
+    for earlier in ["speed 10", "wait"] { expect ask("b", earlier).starts_with("ok ") }
     expect replies_within(delay, "a", "sweep 20 0 10 10\n") == []
-    expect ask(line).starts_with("ok ")
+    expect ask("b", line).starts_with("ok ")
     expect replies_within(10ms, "a", "") == [if line == "speed 0" { stopped } else { interrupted }]
 
-    left = ask("status")
+    left = ask("b", "status")
     wait(50s)
-    later = ask("status")
+    later = ask("b", "status")
     for key in ["target_speed", "target_angle"] {
       expect number_in(later, key) == number_in(left, key)
     }
@@ -564,12 +568,12 @@ test "a stop or a change ends a sweep at once, at any stage, and the tunnel stay
 
 test "a shutdown doesn't wait for a sweep" with scenarios {
   with_server(() => {
-    expect replies_within(1m, "script", "sweep 20 0 90 10 300\n") == []
+    expect replies_within(1m, "a", "sweep 20 0 90 10 300\n") == []
     since = checkpoint()
     send_sigterm()
     expect since.exit_codes() == [0]
     expect checkpoint().at - since.at < 1000
-    expect exchange("script", "") == "error shutting_down the server is stopping"
+    expect next_reply("a") == "error shutting_down the server is stopping"
   })
 }
 
@@ -578,9 +582,9 @@ const no_result = "refused no_result nothing is kept for that"
 test "any script can read a sweep's results, and one goes on when its script leaves"
     with scenarios {
   with_server(() => {
-    connect(["a", "script"])
-    first = exchange("a", "sweep 20 20 80 30\n")
-    (at_20, at_80) = (ask("result 1 20"), ask("result 1 80"))
+    connect(["a", "b"])
+    first = ask("a", "sweep 20 20 80 30")
+    (at_20, at_80) = (ask("b", "result 1 20"), ask("b", "result 1 80"))
     expect first
       == "ok sweep=1 state=done speed=20.0 from=20.0 step=30.0 seconds=5 recorded=3 directions=3"
         + " zeros=1 force_n={field_in(at_20, "force_n")} force_angle=20.0"
@@ -589,41 +593,42 @@ test "any script can read a sweep's results, and one goes on when its script lea
         + " peak_tap={field_in(at_80, "peak_tap")} substituted=N5B,E2D"
     expect 22.3 < number_in(first, "force_n") < 22.5
     expect -0.19 < number_in(first, "twist_nm") < -0.17
-    expect ask("status").contains(" target_speed=0.0 target_angle=80.0 ")
-    expect ask("speed 10").starts_with("ok ")
+    expect ask("b", "status").contains(" target_speed=0.0 target_angle=80.0 ")
+    expect ask("b", "speed 10").starts_with("ok ")
 
-    expect ask("block W1A").starts_with("ok ")
+    expect ask("b", "block W1A").starts_with("ok ")
     expect replies_within(10ms, "a", "sweep 20 340 45 30\n") == []
-    for connection in ["a", "script"] { close(connection) }
+    for connection in ["a", "b"] { close(connection) }
     wait(2m)
-    second = ask("summary")
+    second = ask("b", "summary")
     expect second.starts_with("ok sweep=2 state=done ")
     expect second.contains(" recorded=3 directions=3 ") and second.contains(" force_angle=10.0 ")
     expect second.ends_with(" substituted=N5B,E2D,W1A")
     for angle in [340, 10, 40] {
-      expect ask("result 2 {angle}").starts_with("ok speed=20.0 angle={angle}.0 force_n=")
+      expect ask("b", "result 2 {angle}").starts_with("ok speed=20.0 angle={angle}.0 force_n=")
     }
 
     for line in ["result 2 45", "result 3 10", "summary 99999999999999999999"] {
-      expect ask(line) == no_result
+      expect ask("b", line) == no_result
     }
 
-    expect (ask("summary 1"), ask("result 1 20")) == (first, at_20)
+    expect (ask("b", "summary 1"), ask("b", "result 1 20")) == (first, at_20)
   })
 }
 
 test "a sweep that's refused changes nothing" with scenarios {
   with_server(() => {
-    expect ask("sweep 25 90 180 10")
+    expect ask("a", "sweep 25 90 180 10")
       == "refused overload 25.0 m/s is over the limit of 24.8 m/s at 140.0 degrees"
     for line in ["sweep 0 0 90 10", "sweep 20 0 90 0", "sweep 20 0 36 0.1", "summary 0"] {
-      expect ask(line).starts_with("error bad_argument ")
+      expect ask("a", line).starts_with("error bad_argument ")
     }
 
-    for tap in ["N1A", "N1B", "N2A"] { expect ask("block {tap}").starts_with("ok ") }
-    expect ask("sweep 20 0 90 10") == "refused isolated_tap N1A and all its neighbors are blocked"
-    expect ask("summary") == no_result
-    status = ask("status")
+    for tap in ["N1A", "N1B", "N2A"] { expect ask("a", "block {tap}").starts_with("ok ") }
+    expect ask("a", "sweep 20 0 90 10")
+      == "refused isolated_tap N1A and all its neighbors are blocked"
+    expect ask("a", "summary") == no_result
+    status = ask("a", "status")
     expect status.contains(" target_speed=0.0 target_angle=0.0 ")
     expect status.contains(" zero_expires_in=none ")
   })
@@ -633,24 +638,25 @@ test "a stop while the fan is slowing for a zero ends the sweep, and keeps its r
     with scenarios {
   with_server(() => {
     expect replies_within(1m, "a", "sweep 20 0 10 10 300\n") == []
-    expect ask("sweep 10 0 0 10") == "refused busy a sweep is running"
-    expect ask("summary")
+    expect ask("b", "sweep 10 0 0 10") == "refused busy a sweep is running"
+    expect ask("b", "summary")
       == "ok sweep=1 state=running speed=20.0 from=0.0 step=10.0 seconds=300 recorded=0 directions=2 zeros=1"
     wait(257s)
-    slowing = ask("status")
+    slowing = ask("b", "status")
     expect slowing.contains(" target_speed=0.0 ") and number_in(slowing, "speed") > 5.0
-    recorded = ask("result 1 0")
-    expect ask("speed 0").starts_with("ok ")
+    recorded = ask("b", "result 1 0")
+    expect ask("b", "speed 0").starts_with("ok ")
     expect replies_within(10ms, "a", "") == [stopped]
-    expect exchange("a", "sweep 20 0 10 10 300\n") == stopped
+    expect ask("a", "sweep 20 0 10 10 300") == stopped
 
     wait(1m)
-    expect ask("status").contains(" target_speed=0.0 target_angle=0.0 settles_in=0.0 air=still ")
-    summary = ask("summary")
+    expect ask("b", "status")
+      .contains(" target_speed=0.0 target_angle=0.0 settles_in=0.0 air=still ")
+    summary = ask("b", "summary")
     expect summary.contains(" state=stopped ")
       and summary.contains(" recorded=1 directions=2 zeros=1 ")
-    expect recorded.starts_with("ok ") and ask("result 1 0") == recorded
-    expect ask("result 1 10") == no_result
+    expect recorded.starts_with("ok ") and ask("b", "result 1 0") == recorded
+    expect ask("b", "result 1 10") == no_result
   })
 }
 
@@ -659,22 +665,22 @@ test "a question leaves a sweep alone, and a change interrupts it with the fan r
   with_server(() => {
     expect replies_within(100s, "a", "sweep 20 0 90 10 60\n") == []
     for line in ["status", "speed 20", "angle 10", "block N5B", "wait", "record 1"] {
-      expect ask(line).starts_with("ok ")
+      expect ask("b", line).starts_with("ok ")
     }
 
-    for line in ["speed 30", "zero"] { expect ask(line).starts_with("refused ") }
+    for line in ["speed 30", "zero"] { expect ask("b", line).starts_with("refused ") }
     expect replies_within(50s, "a", "") == []
-    expect ask("block W1A").starts_with("ok ")
+    expect ask("b", "block W1A").starts_with("ok ")
     expect replies_within(10ms, "a", "") == [interrupted]
-    summary = ask("summary")
+    summary = ask("b", "summary")
     expect summary.contains(" state=interrupted ")
       and summary.contains(" recorded=2 directions=10 ")
     expect summary.ends_with(" substituted=N5B,E2D")
 
     wait(100s)
-    expect ask("status")
+    expect ask("b", "status")
       .starts_with("ok speed=20.0 angle=20.0 target_speed=20.0 target_angle=20.0 ")
-    expect ask("summary") == summary
+    expect ask("b", "summary") == summary
   })
 }
 
@@ -683,21 +689,19 @@ test "only the latest 20 sweeps can be read" with scenarios {
     replies = replies_within(10m, "a", "sweep 10 0 0 10 1\n".repeat(21))
     expect replies.size == 21
     for index, reply in replies { expect reply.starts_with("ok sweep={index + 1} state=done ") }
-    expect (ask("summary"), ask("summary 2")) == (replies[20], replies[1])
-    expect ask("result 2 0").starts_with("ok ")
-    for line in ["summary 1", "result 1 0"] { expect ask(line) == no_result }
+    expect (ask("b", "summary"), ask("b", "summary 2")) == (replies[20], replies[1])
+    expect ask("b", "result 2 0").starts_with("ok ")
+    for line in ["summary 1", "result 1 0"] { expect ask("b", line) == no_result }
   })
 }
 
 test "of the sweeps that race to start, one runs and the others are busy" with scenarios {
   with_server(() => {
-    replies = simulate(
-      only: [],
-      () => tasks.map_index(3, i => exchange("script-{i}", "sweep 10 {i} {i} 1 1\n")),
-    )
+    replies =
+      simulate(only: [], () => tasks.map_index(3, i => ask("script-{i}", "sweep 10 {i} {i} 1 1")))
     expect replies.count(reply => reply == "refused busy a sweep is running") == 2
     expect replies.count(reply => reply.starts_with("ok sweep=1 state=done ")) == 1
-    expect replies.has(ask("summary"))
+    expect replies.has(ask("a", "summary"))
   })
 }
 
@@ -713,13 +717,13 @@ test "a command that races with a sweep's step has the last word" with scenarios
   with_server(() => {
     connect(["script-0", "script-1"])
     replies = simulate(only: [], () => tasks.map_index(2, i => {
-      if i == 0 { return exchange("script-0", "sweep 2 0 1 1 1\n") }
+      if i == 0 { return ask("script-0", "sweep 2 0 1 1 1") }
       _ = tasks.sleep(delay)
-      exchange("script-1", "{line}\n")
+      ask("script-1", line)
     }))
 
     expect replies[1].starts_with("ok ")
-    (summary, status) = (ask("summary"), ask("status"))
+    (summary, status) = (ask("a", "summary"), ask("a", "status"))
     if replies[0].starts_with("ok ") {
       expect replies[0] == summary and summary.contains(" recorded=2 ")
       if delay > 9s { expect status.contains(mark) }
@@ -730,8 +734,8 @@ test "a command that races with a sweep's step has the last word" with scenarios
     }
 
     wait(30s)
-    expect ask("summary") == summary
-    later = ask("status")
+    expect ask("a", "summary") == summary
+    later = ask("a", "status")
     for key in ["target_speed", "target_angle"] {
       expect field_in(later, key) == field_in(status, key)
     }
@@ -741,96 +745,96 @@ test "a command that races with a sweep's step has the last word" with scenarios
 test "a sweep interrupts a recording, and waits for still air to take a zero of its own"
     with scenarios {
   with_server(() => {
-    for line in ["zero", "angle 90", "speed 30"] { expect ask(line).starts_with("ok ") }
+    for line in ["zero", "angle 90", "speed 30"] { expect ask("a", line).starts_with("ok ") }
     expect replies_within(30s, "recorder", "record 300\n") == []
-    expect replies_within(10ms, "script", "sweep 20 0 0 10 300\n") == []
+    expect replies_within(10ms, "a", "sweep 20 0 0 10 300\n") == []
     expect replies_within(10ms, "recorder", "") == [interrupted]
 
     // The fan takes 15 s to stop, and the air 3 s more.
     wait(17s)
-    expect exchange("recorder", "summary\n").ends_with(" zeros=0")
+    expect ask("recorder", "summary").ends_with(" zeros=0")
     wait(1s)
-    expect exchange("recorder", "summary\n").ends_with(" zeros=1")
-    expect number_in(exchange("recorder", "status\n"), "zero_expires_in") > 599.0
+    expect ask("recorder", "summary").ends_with(" zeros=1")
+    expect number_in(ask("recorder", "status"), "zero_expires_in") > 599.0
   })
 }
 
 test "there's one rating for all scripts, and the limits go by it" with scenarios {
   with_server(() => {
-    connect(["a", "script"])
-    expect exchange("a", "rating\n") == "ok rating_n=30"
-    expect exchange("a", "limit 0\n") == "ok angle=0.0 limit=22.3"
-    expect exchange("a", "rating 15\n") == "ok rating_n=15"
+    connect(["a", "b"])
+    expect ask("a", "rating") == "ok rating_n=30"
+    expect ask("a", "limit 0") == "ok angle=0.0 limit=22.3"
+    expect ask("a", "rating 15") == "ok rating_n=15"
     close("a")
-    expect ask("rating") == "ok rating_n=15"
-    expect ask("limit 0") == "ok angle=0.0 limit=15.8"
-    expect ask("limit 45") == "ok angle=45.0 limit=18.1"
-    expect ask("limit 90") == "ok angle=90.0 limit=22.3"
+    expect ask("b", "rating") == "ok rating_n=15"
+    expect ask("b", "limit 0") == "ok angle=0.0 limit=15.8"
+    expect ask("b", "limit 45") == "ok angle=45.0 limit=18.1"
+    expect ask("b", "limit 90") == "ok angle=90.0 limit=22.3"
   })
 }
 
 test "a speed goes by the rating" with scenarios {
   with_server(() => {
-    expect ask("rating 15") == "ok rating_n=15"
-    expect ask("speed 15.9")
+    expect ask("a", "rating 15") == "ok rating_n=15"
+    expect ask("a", "speed 15.9")
       == "refused overload 15.9 m/s is over the limit of 15.8 m/s at 0.0 degrees"
-    expect ask("speed 15.8") == "ok speed=15.8 angle=0.0 settles_in=10.9"
+    expect ask("a", "speed 15.8") == "ok speed=15.8 angle=0.0 settles_in=10.9"
   })
 }
 
 test "an angle goes by the rating, and so does the turn to it" with scenarios {
   with_server(() => {
     for line in ["rating 15", "angle 90", "wait", "speed 20", "wait"] {
-      expect ask(line).starts_with("ok ")
+      expect ask("a", line).starts_with("ok ")
     }
 
-    expect ask("angle 45")
+    expect ask("a", "angle 45")
       == "refused overload 20.0 m/s is over the limit of 18.1 m/s at 45.0 degrees"
-    expect ask("angle 270") == "ok speed=20.0 angle=270.0 settles_in=25.2"
+    expect ask("a", "angle 270") == "ok speed=20.0 angle=270.0 settles_in=25.2"
   })
 }
 
 test "a sweep goes by the rating, and its results outlast that" with scenarios {
   with_server(() => {
-    expect ask("rating 15") == "ok rating_n=15"
-    expect ask("sweep 20 90 180 10")
+    expect ask("a", "rating 15") == "ok rating_n=15"
+    expect ask("a", "sweep 20 90 180 10")
       == "refused overload 20.0 m/s is over the limit of 19.1 m/s at 120.0 degrees"
-    light = ask("sweep 15 0 90 45")
+    light = ask("a", "sweep 15 0 90 45")
     expect light.contains(" state=done ") and light.contains(" recorded=3 ")
     expect 13.4 < number_in(light, "force_n") < 13.6 and light.contains(" force_angle=0.0 ")
 
-    for line in ["wait", "rating 40"] { expect ask(line).starts_with("ok ") }
-    expect ask("summary 1") == light
-    heavy = ask("sweep 25 0 90 45")
+    for line in ["wait", "rating 40"] { expect ask("a", line).starts_with("ok ") }
+    expect ask("a", "summary 1") == light
+    heavy = ask("a", "sweep 25 0 90 45")
     expect heavy.contains(" state=done ") and 37.3 < number_in(heavy, "force_n") < 37.7
   })
 }
 
 test "only a new rating interrupts a recording, and the zero is kept" with scenarios {
   with_server(() => {
-    for line in ["zero", "speed 20", "wait"] { expect exchange("a", "{line}\n").starts_with("ok ") }
+    for line in ["zero", "speed 20", "wait"] { expect ask("a", line).starts_with("ok ") }
     expect replies_within(30s, "a", "record 60\n") == []
-    for line in ["rating", "rating 30"] { expect ask(line) == "ok rating_n=30" }
-    expect exchange("a", "").starts_with("ok speed=20.0 angle=0.0 force_n=")
+    for line in ["rating", "rating 30"] { expect ask("b", line) == "ok rating_n=30" }
+    expect next_reply("a").starts_with("ok speed=20.0 angle=0.0 force_n=")
 
     expect replies_within(10s, "a", "record 60\n") == []
-    expect ask("rating 40") == "ok rating_n=40"
+    expect ask("b", "rating 40") == "ok rating_n=40"
     expect replies_within(10ms, "a", "") == [interrupted]
-    expect ask("status").contains(" target_speed=20.0 target_angle=0.0 settles_in=0.0 ")
-    expect exchange("a", "record\n").starts_with("ok speed=20.0 angle=0.0 force_n=")
+    expect ask("b", "status").contains(" target_speed=20.0 target_angle=0.0 settles_in=0.0 ")
+    expect ask("a", "record").starts_with("ok speed=20.0 angle=0.0 force_n=")
   })
 }
 
 test "only a new rating interrupts a sweep" with scenarios {
   with_server(() => {
     expect replies_within(100s, "a", "sweep 20 0 90 10 60\n") == []
-    for line in ["rating", "rating 30"] { expect ask(line) == "ok rating_n=30" }
-    expect ask("rating 15").starts_with("refused overload ")
-    expect ask("summary").contains(" state=running ")
+    for line in ["rating", "rating 30"] { expect ask("b", line) == "ok rating_n=30" }
+    expect ask("b", "rating 15").starts_with("refused overload ")
+    expect ask("b", "summary").contains(" state=running ")
 
-    expect ask("rating 40") == "ok rating_n=40"
+    expect ask("b", "rating 40") == "ok rating_n=40"
     expect replies_within(10ms, "a", "") == [interrupted]
-    summary = ask("summary")
+    summary = ask("b", "summary")
     expect summary.contains(" state=interrupted ")
       and summary.contains(" recorded=1 directions=10 ")
   })
@@ -839,15 +843,15 @@ test "only a new rating interrupts a sweep" with scenarios {
 test "a rating runs from 1 to 60" with scenarios {
   with_server(() => {
     for (rating, limit) in [(1, "4.0"), (54, "29.9"), (60, "30.0")] {
-      expect ask("rating {rating}") == "ok rating_n={rating}"
-      expect ask("limit 0") == "ok angle=0.0 limit={limit}"
+      expect ask("a", "rating {rating}") == "ok rating_n={rating}"
+      expect ask("a", "limit 0") == "ok angle=0.0 limit={limit}"
     }
 
     for line in ["rating 0", "rating 61", "rating 12.5", "rating 15 15"] {
-      expect ask(line) == "error bad_argument give a whole number of newtons from 1 to 60"
+      expect ask("a", line) == "error bad_argument give a whole number of newtons from 1 to 60"
     }
 
-    expect ask("rating") == "ok rating_n=60"
+    expect ask("a", "rating") == "ok rating_n=60"
   })
 }
 
@@ -855,24 +859,24 @@ test "a rating that the wind is too strong for is refused until the fan has slow
   with_server(() => {
     refusal = "refused overload 20.0 m/s is over the limit of 15.8 m/s at 0.0 degrees"
     for line in ["speed 20", "wait"] {
-      expect ask(line).starts_with("ok ")
-      expect ask("rating 15") == refusal
+      expect ask("a", line).starts_with("ok ")
+      expect ask("a", "rating 15") == refusal
     }
 
-    expect ask("speed 15").starts_with("ok ")
-    expect ask("rating 15").starts_with("refused overload 19.")
-    expect ask("rating") == "ok rating_n=30"
-    expect ask("wait").starts_with("ok ")
-    expect ask("rating 15") == "ok rating_n=15"
+    expect ask("a", "speed 15").starts_with("ok ")
+    expect ask("a", "rating 15").starts_with("refused overload 19.")
+    expect ask("a", "rating") == "ok rating_n=30"
+    expect ask("a", "wait").starts_with("ok ")
+    expect ask("a", "rating 15") == "ok rating_n=15"
   })
 }
 
 test "a rating that races with a speed, an angle or a sweep can't make an overload" with scenarios {
   line = each("speed 25", "angle 0", "sweep 25 90 90 1 1")
   with_server(() => {
-    for earlier in ["angle 90", "speed 20", "wait"] { expect ask(earlier).starts_with("ok ") }
-    lines: List<Text> = ["rating 15\n", "{line}\n"]
-    replies = simulate(only: [], () => tasks.map_index(2, i => exchange("script-{i}", lines[i])))
+    for earlier in ["angle 90", "speed 20", "wait"] { expect ask("a", earlier).starts_with("ok ") }
+    lines = ["rating 15", line]
+    replies = simulate(only: [], () => tasks.map_index(2, i => ask("script-{i}", lines[i])))
 
     // A sweep that wins the race begins by stopping the fan, so the rating can still end it.
     if line.starts_with("sweep ") {
@@ -883,10 +887,10 @@ test "a rating that races with a speed, an angle or a sweep can't make an overlo
       expect replies.count(reply => reply.starts_with("refused overload ")) == 1
     }
 
-    rating = number_in(ask("rating"), "rating_n")
+    rating = number_in(ask("a", "rating"), "rating_n")
     expect (rating == 15.0) == replies[0].starts_with("ok ")
     for _ in 0..20 {
-      status = ask("status")
+      status = ask("a", "status")
       (speed, angle) = (tenths_in(status, "speed"), tenths_in(status, "angle"))
       expect pattern.true_loads(speed, angle).force_newtons() <= rating
       wait(1s)
@@ -897,11 +901,11 @@ test "a rating that races with a speed, an angle or a sweep can't make an overlo
 test "a rating neither lifts a bar nor bars anyone" with scenarios {
   with_server(() => {
     connect(["a", "b"])
-    expect exchange("b", "speed 0\n").starts_with("ok ")
-    expect exchange("a", "rating 40\n") == stopped
-    expect exchange("c", "rating 40\n") == "ok rating_n=40"
-    expect exchange("a", "speed 25\n") == stopped
-    expect exchange("b", "speed 25\n").starts_with("ok ")
+    expect ask("b", "speed 0").starts_with("ok ")
+    expect ask("a", "rating 40") == stopped
+    expect ask("c", "rating 40") == "ok rating_n=40"
+    expect ask("a", "speed 25") == stopped
+    expect ask("b", "speed 25").starts_with("ok ")
   })
 }
 
@@ -915,30 +919,28 @@ fn send_and_leave(text: Str, after: Duration) {
 test "a stop that a script left queued runs in its turn, and bars the others" with scenarios {
   padding = "status\n".repeat(each(0, 1000))
   with_server(() => {
-    connect(["script"])
+    connect(["a"])
     send_and_leave("zero\nspeed 20\nrecord 60\n{padding}speed 0\n", 20s)
     for _ in 0..2 {
       wait(20s)
-      expect ask("status").contains(" target_speed=20.0 ")
+      expect ask("a", "status").contains(" target_speed=20.0 ")
     }
 
     wait(40s)
-    expect ask("status").starts_with(
+    expect ask("a", "status").starts_with(
       "ok speed=0.0 angle=0.0 target_speed=0.0 target_angle=0.0 settles_in=0.0 air=still "
     )
-    expect ask("speed 10") == stopped
+    expect ask("a", "speed 10") == stopped
   })
 }
 
 test "a script's whole lines run after it has left, but not one with no ending" with scenarios {
   with_server(() => {
-    for line in ["zero", "speed 20", "wait"] {
-      expect exchange("leaver", "{line}\n").starts_with("ok ")
-    }
+    for line in ["zero", "speed 20", "wait"] { expect ask("leaver", line).starts_with("ok ") }
 
     send_and_leave("{"record 10\n".repeat(3)}speed 0\nspeed 5", 0s)
     wait(60s)
-    expect ask("status").starts_with("ok speed=0.0 angle=0.0 target_speed=0.0 ")
+    expect ask("a", "status").starts_with("ok speed=0.0 angle=0.0 target_speed=0.0 ")
   })
 }
 
@@ -946,7 +948,7 @@ test "every sweep that a script left queued is run" with scenarios {
   with_server(() => {
     send_and_leave("rating 40\nsweep 10 0 10 10 1\nsweep 15 0 10 10 1\nsweep 20 0 10 10 1\n", 0s)
     wait(2m)
-    expect ask("summary 3").starts_with("ok sweep=3 state=done speed=20.0 ")
+    expect ask("a", "summary 3").starts_with("ok sweep=3 state=done speed=20.0 ")
   })
 }
 
@@ -971,12 +973,12 @@ type Ending = whole | cut_short | unknown_command | longest_line | too_long
 // What a queue has done once it's over, apart from the times and the measured figures.
 fn outcome() -> List<Text> {
   wait(3m)
-  status = ask("status")
+  status = ask("a", "status")
   ["target_speed", "target_angle", "blocked"].map(key => field_in(status, key)) + [
     "{status.contains(" zero_expires_in=none ")}",
-    ask("rating"),
-    ask("summary").cut_text(" force_n=").0,
-    "{ask("speed 1") == stopped}",
+    ask("a", "rating"),
+    ask("a", "summary").cut_text(" force_n=").0,
+    "{ask("a", "speed 1") == stopped}",
   ]
 }
 
@@ -995,14 +997,14 @@ test "a script that leaves has just the effect of one that stays" (
 
   text = queue.map(queued => "{queued.line}\n").join("") + last_lines
   with_server(() => {
-    connect(["script"])
+    connect(["a"])
     _ = write_bytes("stayer", text, 0s)
     expected = outcome()
 
     scenarios.kill()
-    close("script")
+    close("a")
     scenarios.start([])
-    connect(["script"])
+    connect(["a"])
     send_and_leave(text, 1ms * (stays_ms / 8))
     expect outcome() == expected
   })
@@ -1012,9 +1014,9 @@ test "a script that stops reading its replies still has its stop run" with scena
   with_server(() => {
     _ = write_bytes("deaf", "speed 20\n{"status\n".repeat(3000)}speed 0\n", 0s)
     wait(30s)
-    expect ask("status").contains(" target_speed=20.0 ")
+    expect ask("a", "status").contains(" target_speed=20.0 ")
     wait(45s)
-    expect ask("status").contains(" target_speed=0.0 ")
+    expect ask("a", "status").contains(" target_speed=0.0 ")
   })
 }
 
@@ -1032,10 +1034,10 @@ test "a shutdown doesn't wait for what a script left queued" with scenarios {
 test "a connection that's kept for an emergency stop still works after an hour" with scenarios {
   with_server(() => {
     connect(["b"])
-    expect ask("speed 20").starts_with("ok ")
+    expect ask("a", "speed 20").starts_with("ok ")
     wait(1h)
-    expect ask("speed 0") == "ok speed=0.0 angle=0.0 settles_in=13.0"
-    expect exchange("b", "rating\n") == "ok rating_n=30"
+    expect ask("a", "speed 0") == "ok speed=0.0 angle=0.0 settles_in=13.0"
+    expect ask("b", "rating") == "ok rating_n=30"
   })
 }
 
@@ -1044,17 +1046,17 @@ test "a silence of any length, at any point, loses no reply" (minutes: u16, at: 
   text = "rating\n\nspeed 0\r\n"
   split = at % text.size
   with_server(() => {
-    before = replies_within(4s, "script", text[..split])
+    before = replies_within(4s, "a", text[..split])
     wait(1m * minutes, jumps: 10)
-    expect before + replies_within(1s, "script", text[split..])
+    expect before + replies_within(1s, "a", text[split..])
       == ["ok rating_n=30", "ok speed=0.0 angle=0.0 settles_in=0.0"]
   })
 }
 
-// Leaves a steady wind of 10 m/s and a fresh zero, with "a" and "script" connected.
+// Leaves a steady wind of 10 m/s and a fresh zero, with "a" and "b" connected.
 fn start_wind_from_a() {
-  connect(["a", "script"])
-  for line in ["zero", "speed 10", "wait"] { expect exchange("a", "{line}\n").starts_with("ok ") }
+  connect(["a", "b"])
+  for line in ["zero", "speed 10", "wait"] { expect ask("a", line).starts_with("ok ") }
 }
 
 test "a stop holds against a queued turn, and a barred script's refusals interrupt nothing"
@@ -1062,25 +1064,25 @@ test "a stop holds against a queued turn, and a barred script's refusals interru
   with_server(() => {
     start_wind_from_a()
     expect replies_within(3s, "a", "record 300\nangle 180\n") == []
-    expect ask("speed 0") == "ok speed=0.0 angle=0.0 settles_in=8.0"
+    expect ask("b", "speed 0") == "ok speed=0.0 angle=0.0 settles_in=8.0"
     expect replies_within(10ms, "a", "") == [interrupted, stopped]
-    expect ask("wait") == "ok speed=0.0 angle=0.0"
-    expect ask("angle 90") == "ok speed=0.0 angle=90.0 settles_in=12.0"
+    expect ask("b", "wait") == "ok speed=0.0 angle=0.0"
+    expect ask("b", "angle 90") == "ok speed=0.0 angle=90.0 settles_in=12.0"
 
-    for line in ["speed 25", "wait"] { expect ask(line).starts_with("ok ") }
-    expect replies_within(1s, "script", "record 60\n") == []
+    for line in ["speed 25", "wait"] { expect ask("b", line).starts_with("ok ") }
+    expect replies_within(1s, "b", "record 60\n") == []
     for line in ["angle 90", "angle 0", "rating 30", "rating 1", "rating 40"] {
-      expect exchange("a", "{line}\n") == stopped
+      expect ask("a", line) == stopped
     }
 
     for line in ["angle 360", "rating 61"] {
-      expect exchange("a", "{line}\n").starts_with("error bad_argument ")
+      expect ask("a", line).starts_with("error bad_argument ")
     }
 
-    expect exchange("a", "rating\n") == "ok rating_n=30"
-    expect exchange("a", "record 1\n").starts_with("ok speed=25.0 angle=90.0 ")
-    expect exchange("script", "").starts_with("ok speed=25.0 angle=90.0 ")
-    for line in ["rating 40", "angle 0"] { expect exchange("c", "{line}\n").starts_with("ok ") }
+    expect ask("a", "rating") == "ok rating_n=30"
+    expect ask("a", "record 1").starts_with("ok speed=25.0 angle=90.0 ")
+    expect next_reply("b").starts_with("ok speed=25.0 angle=90.0 ")
+    for line in ["rating 40", "angle 0"] { expect ask("c", line).starts_with("ok ") }
   })
 }
 
@@ -1090,10 +1092,10 @@ test "a stop holds against the rating that a script left queued" with scenarios 
     expect replies_within(10ms, "a", "record 300\nrecord 200\nrating 40\n") == []
     close("a")
     wait(3s)
-    for line in ["speed 0", "wait", "rating 15"] { expect ask(line).starts_with("ok ") }
+    for line in ["speed 0", "wait", "rating 15"] { expect ask("b", line).starts_with("ok ") }
     wait(10s)
-    expect ask("rating") == "ok rating_n=15"
-    expect ask("speed 25")
+    expect ask("b", "rating") == "ok rating_n=15"
+    expect ask("b", "speed 25")
       == "refused overload 25.0 m/s is over the limit of 15.8 m/s at 0.0 degrees"
   })
 }
