@@ -24,6 +24,23 @@ fn send_and_read(connection: Str, text: Str) -> Text {
   reply.bytes().utf8_lossy().trim()
 }
 
+// Asks each line in turn.
+fn expect_ok(connection: Str, lines: [Str]) {
+  for line in lines { expect ask(connection, line).starts_with("ok ") }
+}
+
+// Asks all the lines at once, each on a connection of its own, and tries them in many orders.
+fn race(lines: [Str]) -> List<Text> {
+  simulate(only: [], () => tasks.map_index(lines.size, i => ask("script-{i}", lines[i])))
+}
+
+fn expect_prompt_shutdown() {
+  since = checkpoint()
+  send_sigterm()
+  expect since.exit_codes() == [0]
+  expect checkpoint().at - since.at < 1000
+}
+
 fn field_in(reply: Str, key: Str) -> Text {
   field = reply.words().first_where(word => word.starts_with("{key}=")) else panic("no such field")
   field.trim_prefix("{key}=")
@@ -68,8 +85,7 @@ test "an overload is refused whichever of speed and angle comes last" with scena
   with_server(() => {
     refusal = "refused overload 28.0 m/s is over the limit of 22.3 m/s at 0.0 degrees"
     expect ask("a", "speed 28") == refusal
-    expect ask("a", "angle 90").starts_with("ok ")
-    expect ask("a", "speed 28").starts_with("ok ")
+    expect_ok("a", ["angle 90", "speed 28"])
     expect ask("a", "angle 0") == refusal
     expect ask("a", "wait") == "ok speed=28.0 angle=90.0"
     expect ask("a", "speed 30.1")
@@ -79,9 +95,8 @@ test "an overload is refused whichever of speed and angle comes last" with scena
 
 test "two scripts can't make an overload between them" with scenarios {
   with_server(() => {
-    expect ask("a", "angle 90").starts_with("ok ")
-    lines = ["speed 28", "angle 0"]
-    replies = simulate(only: [], () => tasks.map_index(2, i => ask("script-{i}", lines[i])))
+    expect_ok("a", ["angle 90"])
+    replies = race(["speed 28", "angle 0"])
     expect replies.count(reply => reply.starts_with("ok ")) == 1
     expect replies.count(reply => reply.starts_with("refused overload ")) == 1
   })
@@ -89,9 +104,9 @@ test "two scripts can't make an overload between them" with scenarios {
 
 test "a wait follows another script's change" with scenarios {
   with_server(() => {
-    expect ask("a", "speed 10").starts_with("ok ")
+    expect_ok("a", ["speed 10"])
     expect write_bytes("waiter", "wait\n", 7s).bytes() == ""
-    expect ask("a", "speed 20").starts_with("ok ")
+    expect_ok("a", ["speed 20"])
     expect write_bytes("waiter", "", 7s).bytes() == ""
     expect next_reply("waiter") == "ok speed=20.0 angle=0.0"
   })
@@ -101,14 +116,13 @@ test "zeroing is refused from when the fan is started until the air has died dow
   with_server(() => {
     refusal = "refused air_moving set the speed to 0 and wait before zeroing"
     expect ask("a", "zero") == "ok zero_expires_in=600.0"
-    expect ask("a", "speed 10").starts_with("ok ")
+    expect_ok("a", ["speed 10"])
     expect ask("a", "zero") == refusal
-    expect ask("a", "wait").starts_with("ok ")
-    expect ask("a", "speed 0").starts_with("ok ")
+    expect_ok("a", ["wait", "speed 0"])
     wait(6s)
     expect ask("a", "status").starts_with("ok speed=0.0 ")
     expect ask("a", "zero") == refusal
-    expect ask("a", "wait").starts_with("ok ")
+    expect_ok("a", ["wait"])
     expect ask("a", "zero") == "ok zero_expires_in=600.0"
     expect ask("a", "status").ends_with(" air=still zero_expires_in=599.9 blocked=N5B,E2D")
   })
@@ -116,10 +130,9 @@ test "zeroing is refused from when the fan is started until the air has died dow
 
 test "a recording waits for the tunnel to settle, and then for its own length" with scenarios {
   with_server(() => {
-    expect ask("a", "zero").starts_with("ok ")
-    expect ask("a", "angle 30").starts_with("ok ")
+    expect_ok("a", ["zero", "angle 30"])
     since = checkpoint()
-    expect ask("a", "speed 20").starts_with("ok ")
+    expect_ok("a", ["speed 20"])
     expect ask("a", "record 10").starts_with("ok speed=20.0 angle=30.0 force_n=22.")
 
     // The turn takes 3 s, the fan 10 s and the settling 3 s. The turn began 100 ms before `since`,
@@ -131,21 +144,20 @@ test "a recording waits for the tunnel to settle, and then for its own length" w
 test "a recording is refused without a fresh zero" with scenarios {
   with_server(() => {
     expect ask("a", "record") == "refused not_zeroed the sensors haven't been zeroed"
-    expect ask("a", "zero").starts_with("ok ")
+    expect_ok("a", ["zero"])
     wait(596s)
     expect ask("a", "record")
       == "refused zero_expired the zero would be too old by the end of the recording"
-    expect ask("a", "zero").starts_with("ok ")
+    expect_ok("a", ["zero"])
     expect ask("a", "record").starts_with("ok speed=0.0 angle=0.0 force_n=0.000 ")
   })
 }
 
 test "another script's change ends a recording at once" with scenarios {
   with_server(() => {
-    expect ask("a", "zero").starts_with("ok ")
-    expect ask("a", "speed 10").starts_with("ok ")
+    expect_ok("a", ["zero", "speed 10"])
     expect write_bytes("recorder", "record 60\n", each(1s, 30s)).bytes() == ""
-    expect ask("a", "speed 0").starts_with("ok ")
+    expect_ok("a", ["speed 0"])
     expect write_bytes("recorder", "", 10ms).bytes()
       == "refused interrupted the tunnel was changed before the recording was done\n"
   })
@@ -153,10 +165,8 @@ test "another script's change ends a recording at once" with scenarios {
 
 test "recordings that race with a turn are of the new angle, or are refused" with scenarios {
   with_server(() => {
-    expect ask("a", "zero").starts_with("ok ")
-    expect ask("a", "speed 20").starts_with("ok ")
-    lines = ["record 1", "angle 90", "record 1"]
-    replies = simulate(only: [], () => tasks.map_index(3, i => ask("script-{i}", lines[i])))
+    expect_ok("a", ["zero", "speed 20"])
+    replies = race(["record 1", "angle 90", "record 1"])
     expect replies[1].starts_with("ok ")
     for reply in [replies[0], replies[2]] {
       if reply.starts_with("refused interrupted ") { continue }
@@ -170,8 +180,7 @@ test "recordings that race with a turn are of the new angle, or are refused" wit
 
 test "a result names the taps that are blocked, and needs a neighbor for each" with scenarios {
   with_server(() => {
-    expect ask("a", "zero").starts_with("ok ")
-    expect ask("a", "speed 10").starts_with("ok ")
+    expect_ok("a", ["zero", "speed 10"])
     expect ask("a", "record 1").ends_with(" substituted=N5B,E2D")
     expect ask("a", "unblock N5B") == "ok blocked=E2D"
     expect ask("a", "block E1D") == "ok blocked=E1D,E2D"
@@ -213,39 +222,30 @@ test "an unknown command or a long line closes the connection" with scenarios {
 
 test "a shutdown doesn't wait for a client that is idle or waiting" with scenarios {
   with_server(() => {
-    expect ask("a", "tap N1A").starts_with("ok ")
-    expect ask("a", "speed 20").starts_with("ok ")
+    expect_ok("a", ["tap N1A", "speed 20"])
     expect write_bytes("waiter", "wait\n", 1s).bytes() == ""
-    since = checkpoint()
-    send_sigterm()
-    expect since.exit_codes() == [0]
-    expect checkpoint().at - since.at < 1000
+    expect_prompt_shutdown()
     expect next_reply("waiter") == "error shutting_down the server is stopping"
   })
 }
 
 test "every kind of change interrupts a recording, even in its last second" with scenarios {
   with_server(() => {
-    expect ask("a", "zero").starts_with("ok ")
+    expect_ok("a", ["zero"])
     expect write_bytes("recorder", "record 300\n", each(1s, 299s)).bytes() == ""
-    expect ask("a", each("speed 0.1", "angle 0.1", "zero", "block N1A", "unblock N5B", "rating 29"))
-      .starts_with("ok ")
+    change = each("speed 0.1", "angle 0.1", "zero", "block N1A", "unblock N5B", "rating 29")
+    expect_ok("a", [change])
     expect write_bytes("recorder", "", 10ms).bytes().starts_with("refused interrupted ")
   })
 }
 
 test "a question, a refusal or a repeated request leaves a recording alone" with scenarios {
   with_server(() => {
-    expect ask("a", "zero").starts_with("ok ")
-    expect ask("a", "speed 10").starts_with("ok ")
+    expect_ok("a", ["zero", "speed 10"])
     expect write_bytes("recorder", "record 20\n", 10s).bytes() == ""
-    for line in ["status", "limit 90", "tap N1A", "wait", "record 1"] {
-      expect ask("a", line).starts_with("ok ")
-    }
+    expect_ok("a", ["status", "limit 90", "tap N1A", "wait", "record 1"])
 
-    for line in ["speed 10", "angle 0", "block N5B", "unblock N1A"] {
-      expect ask("a", line).starts_with("ok ")
-    }
+    expect_ok("a", ["speed 10", "angle 0", "block N5B", "unblock N1A"])
 
     for line in ["speed 30", "zero"] { expect ask("a", line).starts_with("refused ") }
     expect next_reply("recorder").starts_with("ok speed=10.0 angle=0.0 force_n=")
@@ -254,9 +254,7 @@ test "a question, a refusal or a repeated request leaves a recording alone" with
 
 test "the longest recording takes its five minutes, and finds the pattern's loads" with scenarios {
   with_server(() => {
-    for line in ["unblock N5B", "unblock E2D", "zero", "angle 202.5", "speed 23", "wait"] {
-      expect ask("a", line).starts_with("ok ")
-    }
+    expect_ok("a", ["unblock N5B", "unblock E2D", "zero", "angle 202.5", "speed 23", "wait"])
 
     expect write_bytes("a", "record 300\n", 299_900ms).bytes() == ""
     reply = write_bytes("a", "", 200ms).bytes().utf8_lossy().trim()
@@ -269,8 +267,7 @@ test "the longest recording takes its five minutes, and finds the pattern's load
 
 test "a zero that races with the fan's start is either kept or refused" with scenarios {
   with_server(() => {
-    lines = ["zero", "speed 10", "zero"]
-    replies = simulate(only: [], () => tasks.map_index(3, i => ask("script-{i}", lines[i])))
+    replies = race(["zero", "speed 10", "zero"])
     zeros = [replies[0], replies[2]]
     expect replies[1].starts_with("ok ")
     expect zeros.all(
@@ -299,7 +296,7 @@ test "the seed picks the sensors, whose drift is the only suction in still air" 
   expected = sinking_taps(2)
   expect not sinking_taps(1).any(name => expected.has(name))
   scenarios.run(main, settings: ["--listen", "127.0.0.1:8090", "--seed", "2"], () => {
-    expect ask("a", "zero").starts_with("ok ")
+    expect_ok("a", ["zero"])
     reply = ask("a", "record 300")
     expect expected.any(name => reply.contains(" peak_tap={name} "))
 
@@ -321,7 +318,7 @@ fn alternate(lines: [Str; 2], gap: Duration, length: Duration) {
 
 test "the fan stops on time while other scripts keep adjusting the angle" with scenarios {
   with_server(() => {
-    for line in ["speed 4", "wait", "speed 0"] { expect ask("a", line).starts_with("ok ") }
+    expect_ok("a", ["speed 4", "wait", "speed 0"])
     alternate(["angle 0.1", "angle 0.2"], 40ms, 5s)
     expect ask("a", "status").starts_with("ok speed=0.0 ")
     expect ask("a", "zero") == "ok zero_expires_in=600.0"
@@ -362,7 +359,7 @@ fn replies_within(time: Duration, connection: Str, text: Str) -> List<Text> {
 test "a stop holds against the speed that a killed script left queued" with scenarios {
   with_server(() => {
     connect(["a", "b"])
-    for line in ["zero", "speed 10", "wait"] { expect ask("a", line).starts_with("ok ") }
+    expect_ok("a", ["zero", "speed 10", "wait"])
     expect replies_within(10ms, "a", "record 300\nspeed 20\n") == []
     close("a")
     wait(3s)
@@ -379,7 +376,7 @@ test "a stop holds against a speed that's queued behind a wait" with scenarios {
     connect(["a", "b"])
     expect replies_within(2s, "a", "speed 20\nwait\nspeed 21\n")
       == ["ok speed=20.0 angle=0.0 settles_in=13.0"]
-    expect ask("b", "speed 0").starts_with("ok ")
+    expect_ok("b", ["speed 0"])
     expect replies_within(10s, "a", "") == ["ok speed=0.0 angle=0.0", stopped]
   })
 }
@@ -398,15 +395,15 @@ test "a stop in still air interrupts nothing, and bars the others for good" with
     expect ask("a", "speed 25") == stopped
     expect ask("a", "speed 31").starts_with("error bad_argument ")
     expect ask("a", "angle 90") == stopped
-    for line in ["zero", "block W1A"] { expect ask("a", line).starts_with("ok ") }
-    expect ask("b", "speed 10").starts_with("ok ")
+    expect_ok("a", ["zero", "block W1A"])
+    expect_ok("b", ["speed 10"])
     expect ask("a", "speed 10") == stopped
 
     // A barred script can stop the fan too, but that doesn't lift its own bar.
-    expect ask("a", "speed 0").starts_with("ok ")
+    expect_ok("a", ["speed 0"])
     expect ask("a", "speed 10") == stopped
     expect ask("b", "speed 10") == stopped
-    expect ask("c", "speed 10").starts_with("ok ")
+    expect_ok("c", ["speed 10"])
   })
 }
 
@@ -416,7 +413,7 @@ test "a script's own stop doesn't bar it" with scenarios {
     lines = "zero\nspeed 20\nrecord 1\nspeed 0\nwait\nzero\nspeed 20\nrecord 1\n"
     var replies = replies_within(1s, "a", lines)
     for _ in 0..9 {
-      expect ask("b", "status").starts_with("ok ")
+      expect_ok("b", ["status"])
       replies += replies_within(5s, "a", "")
     }
 
@@ -481,7 +478,7 @@ test "a script is refused as stopped just if another has stopped the fan since i
 
 test "the fan stays off after a stop, whatever the scripts that race with it send" with scenarios {
   with_server(() => {
-    for line in ["zero", "speed 5"] { expect ask("a", line).starts_with("ok ") }
+    expect_ok("a", ["zero", "speed 5"])
     connect(["script-0", "script-1", "script-2"])
     ahead = each("", "wait\n", "record 1\n", "speed 0\n", "angle 90\n")
     lines: List<Text> = ["{ahead}speed 10\n", "speed 0\n", "speed 12\nwait\nspeed 14\n"]
@@ -490,20 +487,20 @@ test "the fan stays off after a stop, whatever the scripts that race with it sen
     expect replies.map(each_reply => each_reply.size) == lines.map(text => text.count("\n"))
     expect replies[1][0].starts_with("ok ")
     expect ask("a", "status").contains(" target_speed=0.0 ")
-    expect ask("a", "zero").starts_with("ok ")
+    expect_ok("a", ["zero"])
   })
 }
 
 test "a recording that the blocked taps rule out is refused at once" with scenarios {
   with_server(() => {
-    for tap in ["N1A", "N1B", "N2A"] { expect ask("a", "block {tap}").starts_with("ok ") }
+    expect_ok("a", ["block N1A", "block N1B", "block N2A"])
     expect ask("a", "record 300").starts_with("refused not_zeroed ")
-    for line in ["zero", "speed 20"] { expect ask("a", line).starts_with("ok ") }
+    expect_ok("a", ["zero", "speed 20"])
     expect replies_within(50ms, "a", "record 300\n")
       == ["refused isolated_tap N1A and all its neighbors are blocked"]
     expect 0.0 < number_in(ask("a", "status"), "speed") < 1.0
 
-    expect ask("a", "unblock N1B").starts_with("ok ")
+    expect_ok("a", ["unblock N1B"])
     reply = ask("a", "record 1")
     expect reply.starts_with("ok speed=20.0 angle=0.0 ")
     expect reply.ends_with(" substituted=N1A,N2A,N5B,E2D")
@@ -517,7 +514,7 @@ test "a sweep slows for the angles that it passes, and takes the tunnel as it fi
   with_server(() => {
     expect ask("a", "sweep 28 90 270 180 1")
       .contains(" state=done speed=28.0 from=90.0 step=180.0 seconds=1 recorded=2 ")
-    for line in ["speed 30", "wait"] { expect ask("a", line).starts_with("ok ") }
+    expect_ok("a", ["speed 30", "wait"])
     expect ask("a", "sweep 20 0 0 10 1").starts_with(
       "ok sweep=2 state=done speed=20.0 from=0.0 step=10.0 seconds=1 recorded=1 directions=1 zeros=1 "
     )
@@ -550,9 +547,9 @@ test "a stop or a change ends a sweep at once, at any stage, and the tunnel stay
   line = each("speed 0", "speed 0.1", "angle 0.1", "block N1A", "unblock N5B", "rating 29")
   delay = each(1s, 7s, 12s, 20s, 23s, 27s)
   with_server(() => {
-    for earlier in ["speed 10", "wait"] { expect ask("b", earlier).starts_with("ok ") }
+    expect_ok("b", ["speed 10", "wait"])
     expect replies_within(delay, "a", "sweep 20 0 10 10\n") == []
-    expect ask("b", line).starts_with("ok ")
+    expect_ok("b", [line])
     expect replies_within(10ms, "a", "") == [if line == "speed 0" { stopped } else { interrupted }]
 
     left = ask("b", "status")
@@ -569,10 +566,7 @@ test "a stop or a change ends a sweep at once, at any stage, and the tunnel stay
 test "a shutdown doesn't wait for a sweep" with scenarios {
   with_server(() => {
     expect replies_within(1m, "a", "sweep 20 0 90 10 300\n") == []
-    since = checkpoint()
-    send_sigterm()
-    expect since.exit_codes() == [0]
-    expect checkpoint().at - since.at < 1000
+    expect_prompt_shutdown()
     expect next_reply("a") == "error shutting_down the server is stopping"
   })
 }
@@ -594,9 +588,9 @@ test "any script can read a sweep's results, and one goes on when its script lea
     expect 22.3 < number_in(first, "force_n") < 22.5
     expect -0.19 < number_in(first, "twist_nm") < -0.17
     expect ask("b", "status").contains(" target_speed=0.0 target_angle=80.0 ")
-    expect ask("b", "speed 10").starts_with("ok ")
+    expect_ok("b", ["speed 10"])
 
-    expect ask("b", "block W1A").starts_with("ok ")
+    expect_ok("b", ["block W1A"])
     expect replies_within(10ms, "a", "sweep 20 340 45 30\n") == []
     for connection in ["a", "b"] { close(connection) }
     wait(2m)
@@ -624,7 +618,7 @@ test "a sweep that's refused changes nothing" with scenarios {
       expect ask("a", line).starts_with("error bad_argument ")
     }
 
-    for tap in ["N1A", "N1B", "N2A"] { expect ask("a", "block {tap}").starts_with("ok ") }
+    expect_ok("a", ["block N1A", "block N1B", "block N2A"])
     expect ask("a", "sweep 20 0 90 10")
       == "refused isolated_tap N1A and all its neighbors are blocked"
     expect ask("a", "summary") == no_result
@@ -645,7 +639,7 @@ test "a stop while the fan is slowing for a zero ends the sweep, and keeps its r
     slowing = ask("b", "status")
     expect slowing.contains(" target_speed=0.0 ") and number_in(slowing, "speed") > 5.0
     recorded = ask("b", "result 1 0")
-    expect ask("b", "speed 0").starts_with("ok ")
+    expect_ok("b", ["speed 0"])
     expect replies_within(10ms, "a", "") == [stopped]
     expect ask("a", "sweep 20 0 10 10 300") == stopped
 
@@ -664,13 +658,11 @@ test "a question leaves a sweep alone, and a change interrupts it with the fan r
     with scenarios {
   with_server(() => {
     expect replies_within(100s, "a", "sweep 20 0 90 10 60\n") == []
-    for line in ["status", "speed 20", "angle 10", "block N5B", "wait", "record 1"] {
-      expect ask("b", line).starts_with("ok ")
-    }
+    expect_ok("b", ["status", "speed 20", "angle 10", "block N5B", "wait", "record 1"])
 
     for line in ["speed 30", "zero"] { expect ask("b", line).starts_with("refused ") }
     expect replies_within(50s, "a", "") == []
-    expect ask("b", "block W1A").starts_with("ok ")
+    expect_ok("b", ["block W1A"])
     expect replies_within(10ms, "a", "") == [interrupted]
     summary = ask("b", "summary")
     expect summary.contains(" state=interrupted ")
@@ -690,15 +682,14 @@ test "only the latest 20 sweeps can be read" with scenarios {
     expect replies.size == 21
     for index, reply in replies { expect reply.starts_with("ok sweep={index + 1} state=done ") }
     expect (ask("b", "summary"), ask("b", "summary 2")) == (replies[20], replies[1])
-    expect ask("b", "result 2 0").starts_with("ok ")
+    expect_ok("b", ["result 2 0"])
     for line in ["summary 1", "result 1 0"] { expect ask("b", line) == no_result }
   })
 }
 
 test "of the sweeps that race to start, one runs and the others are busy" with scenarios {
   with_server(() => {
-    replies =
-      simulate(only: [], () => tasks.map_index(3, i => ask("script-{i}", "sweep 10 {i} {i} 1 1")))
+    replies = race(["sweep 10 0 0 1 1", "sweep 10 1 1 1 1", "sweep 10 2 2 1 1"])
     expect replies.count(reply => reply == "refused busy a sweep is running") == 2
     expect replies.count(reply => reply.starts_with("ok sweep=1 state=done ")) == 1
     expect replies.has(ask("a", "summary"))
@@ -745,7 +736,7 @@ test "a command that races with a sweep's step has the last word" with scenarios
 test "a sweep interrupts a recording, and waits for still air to take a zero of its own"
     with scenarios {
   with_server(() => {
-    for line in ["zero", "angle 90", "speed 30"] { expect ask("a", line).starts_with("ok ") }
+    expect_ok("a", ["zero", "angle 90", "speed 30"])
     expect replies_within(30s, "recorder", "record 300\n") == []
     expect replies_within(10ms, "a", "sweep 20 0 0 10 300\n") == []
     expect replies_within(10ms, "recorder", "") == [interrupted]
@@ -784,9 +775,7 @@ test "a speed goes by the rating" with scenarios {
 
 test "an angle goes by the rating, and so does the turn to it" with scenarios {
   with_server(() => {
-    for line in ["rating 15", "angle 90", "wait", "speed 20", "wait"] {
-      expect ask("a", line).starts_with("ok ")
-    }
+    expect_ok("a", ["rating 15", "angle 90", "wait", "speed 20", "wait"])
 
     expect ask("a", "angle 45")
       == "refused overload 20.0 m/s is over the limit of 18.1 m/s at 45.0 degrees"
@@ -803,7 +792,7 @@ test "a sweep goes by the rating, and its results outlast that" with scenarios {
     expect light.contains(" state=done ") and light.contains(" recorded=3 ")
     expect 13.4 < number_in(light, "force_n") < 13.6 and light.contains(" force_angle=0.0 ")
 
-    for line in ["wait", "rating 40"] { expect ask("a", line).starts_with("ok ") }
+    expect_ok("a", ["wait", "rating 40"])
     expect ask("a", "summary 1") == light
     heavy = ask("a", "sweep 25 0 90 45")
     expect heavy.contains(" state=done ") and 37.3 < number_in(heavy, "force_n") < 37.7
@@ -812,7 +801,7 @@ test "a sweep goes by the rating, and its results outlast that" with scenarios {
 
 test "only a new rating interrupts a recording, and the zero is kept" with scenarios {
   with_server(() => {
-    for line in ["zero", "speed 20", "wait"] { expect ask("a", line).starts_with("ok ") }
+    expect_ok("a", ["zero", "speed 20", "wait"])
     expect replies_within(30s, "a", "record 60\n") == []
     for line in ["rating", "rating 30"] { expect ask("b", line) == "ok rating_n=30" }
     expect next_reply("a").starts_with("ok speed=20.0 angle=0.0 force_n=")
@@ -859,14 +848,14 @@ test "a rating that the wind is too strong for is refused until the fan has slow
   with_server(() => {
     refusal = "refused overload 20.0 m/s is over the limit of 15.8 m/s at 0.0 degrees"
     for line in ["speed 20", "wait"] {
-      expect ask("a", line).starts_with("ok ")
+      expect_ok("a", [line])
       expect ask("a", "rating 15") == refusal
     }
 
-    expect ask("a", "speed 15").starts_with("ok ")
+    expect_ok("a", ["speed 15"])
     expect ask("a", "rating 15").starts_with("refused overload 19.")
     expect ask("a", "rating") == "ok rating_n=30"
-    expect ask("a", "wait").starts_with("ok ")
+    expect_ok("a", ["wait"])
     expect ask("a", "rating 15") == "ok rating_n=15"
   })
 }
@@ -874,9 +863,8 @@ test "a rating that the wind is too strong for is refused until the fan has slow
 test "a rating that races with a speed, an angle or a sweep can't make an overload" with scenarios {
   line = each("speed 25", "angle 0", "sweep 25 90 90 1 1")
   with_server(() => {
-    for earlier in ["angle 90", "speed 20", "wait"] { expect ask("a", earlier).starts_with("ok ") }
-    lines = ["rating 15", line]
-    replies = simulate(only: [], () => tasks.map_index(2, i => ask("script-{i}", lines[i])))
+    expect_ok("a", ["angle 90", "speed 20", "wait"])
+    replies = race(["rating 15", line])
 
     // A sweep that wins the race begins by stopping the fan, so the rating can still end it.
     if line.starts_with("sweep ") {
@@ -901,11 +889,11 @@ test "a rating that races with a speed, an angle or a sweep can't make an overlo
 test "a rating neither lifts a bar nor bars anyone" with scenarios {
   with_server(() => {
     connect(["a", "b"])
-    expect ask("b", "speed 0").starts_with("ok ")
+    expect_ok("b", ["speed 0"])
     expect ask("a", "rating 40") == stopped
     expect ask("c", "rating 40") == "ok rating_n=40"
     expect ask("a", "speed 25") == stopped
-    expect ask("b", "speed 25").starts_with("ok ")
+    expect_ok("b", ["speed 25"])
   })
 }
 
@@ -936,7 +924,7 @@ test "a stop that a script left queued runs in its turn, and bars the others" wi
 
 test "a script's whole lines run after it has left, but not one with no ending" with scenarios {
   with_server(() => {
-    for line in ["zero", "speed 20", "wait"] { expect ask("leaver", line).starts_with("ok ") }
+    expect_ok("leaver", ["zero", "speed 20", "wait"])
 
     send_and_leave("{"record 10\n".repeat(3)}speed 0\nspeed 5", 0s)
     wait(60s)
@@ -1024,17 +1012,14 @@ test "a shutdown doesn't wait for what a script left queued" with scenarios {
   with_server(() => {
     send_and_leave("zero\n{"record 10\n".repeat(9)}", 0s)
     wait(35s)
-    since = checkpoint()
-    send_sigterm()
-    expect since.exit_codes() == [0]
-    expect checkpoint().at - since.at < 1000
+    expect_prompt_shutdown()
   })
 }
 
 test "a connection that's kept for an emergency stop still works after an hour" with scenarios {
   with_server(() => {
     connect(["b"])
-    expect ask("a", "speed 20").starts_with("ok ")
+    expect_ok("a", ["speed 20"])
     wait(1h)
     expect ask("a", "speed 0") == "ok speed=0.0 angle=0.0 settles_in=13.0"
     expect ask("b", "rating") == "ok rating_n=30"
@@ -1056,7 +1041,7 @@ test "a silence of any length, at any point, loses no reply" (minutes: u16, at: 
 // Leaves a steady wind of 10 m/s and a fresh zero, with "a" and "b" connected.
 fn start_wind_from_a() {
   connect(["a", "b"])
-  for line in ["zero", "speed 10", "wait"] { expect ask("a", line).starts_with("ok ") }
+  expect_ok("a", ["zero", "speed 10", "wait"])
 }
 
 test "a stop holds against a queued turn, and a barred script's refusals interrupt nothing"
@@ -1069,7 +1054,7 @@ test "a stop holds against a queued turn, and a barred script's refusals interru
     expect ask("b", "wait") == "ok speed=0.0 angle=0.0"
     expect ask("b", "angle 90") == "ok speed=0.0 angle=90.0 settles_in=12.0"
 
-    for line in ["speed 25", "wait"] { expect ask("b", line).starts_with("ok ") }
+    expect_ok("b", ["speed 25", "wait"])
     expect replies_within(1s, "b", "record 60\n") == []
     for line in ["angle 90", "angle 0", "rating 30", "rating 1", "rating 40"] {
       expect ask("a", line) == stopped
@@ -1082,7 +1067,7 @@ test "a stop holds against a queued turn, and a barred script's refusals interru
     expect ask("a", "rating") == "ok rating_n=30"
     expect ask("a", "record 1").starts_with("ok speed=25.0 angle=90.0 ")
     expect next_reply("b").starts_with("ok speed=25.0 angle=90.0 ")
-    for line in ["rating 40", "angle 0"] { expect ask("c", line).starts_with("ok ") }
+    expect_ok("c", ["rating 40", "angle 0"])
   })
 }
 
@@ -1092,7 +1077,7 @@ test "a stop holds against the rating that a script left queued" with scenarios 
     expect replies_within(10ms, "a", "record 300\nrecord 200\nrating 40\n") == []
     close("a")
     wait(3s)
-    for line in ["speed 0", "wait", "rating 15"] { expect ask("b", line).starts_with("ok ") }
+    expect_ok("b", ["speed 0", "wait", "rating 15"])
     wait(10s)
     expect ask("b", "rating") == "ok rating_n=15"
     expect ask("b", "speed 25")
