@@ -105,9 +105,9 @@ test "two scripts can't make an overload between them" with scenarios {
 test "a wait follows another script's change" with scenarios {
   with_server(() => {
     expect_ok("a", ["speed 10"])
-    expect write_bytes("waiter", "wait\n", 7s).bytes() == ""
+    expect replies_within(7s, "waiter", "wait\n") == []
     expect_ok("a", ["speed 20"])
-    expect write_bytes("waiter", "", 7s).bytes() == ""
+    expect replies_within(7s, "waiter") == []
     expect next_reply("waiter") == "ok speed=20.0 angle=0.0"
   })
 }
@@ -156,10 +156,9 @@ test "a recording is refused without a fresh zero" with scenarios {
 test "another script's change ends a recording at once" with scenarios {
   with_server(() => {
     expect_ok("a", ["zero", "speed 10"])
-    expect write_bytes("recorder", "record 60\n", each(1s, 30s)).bytes() == ""
+    expect replies_within(each(1s, 30s), "recorder", "record 60\n") == []
     expect_ok("a", ["speed 0"])
-    expect write_bytes("recorder", "", 10ms).bytes()
-      == "refused interrupted the tunnel was changed before the recording was done\n"
+    expect replies_within(10ms, "recorder") == [interrupted]
   })
 }
 
@@ -193,9 +192,10 @@ test "a result names the taps that are blocked, and needs a neighbor for each" w
 test "a time scale speeds up the moves, the recordings and the zero's aging alike" with scenarios {
   scenarios.run(main, settings: ["--listen", "127.0.0.1:8090", "--time-scale", "10"], () => {
     expect ask("a", "zero") == "ok zero_expires_in=600.0"
-    expect write_bytes("a", "speed 14\n", 1s).bytes() == "ok speed=14.0 angle=0.0 settles_in=10.0\n"
-    expect write_bytes("a", "record 20\n", 2800ms).bytes() == ""
-    expect write_bytes("a", "", 200ms).bytes().starts_with("ok speed=14.0 angle=0.0 force_n=")
+    expect ask("a", "speed 14") == "ok speed=14.0 angle=0.0 settles_in=10.0"
+    expect replies_within(2800ms, "a", "record 20\n") == []
+    expect replies_within(200ms, "a") is [reply]
+      and reply.starts_with("ok speed=14.0 angle=0.0 force_n=")
     wait(57s)
     expect ask("a", "record 1").starts_with("refused zero_expired ")
   })
@@ -210,20 +210,17 @@ test "a bad argument or a blank line leaves the connection open" with scenarios 
 
 test "an unknown command or a long line closes the connection" with scenarios {
   with_server(() => {
-    unknown = write_bytes("a", "fly\ntap N1A\n", 1s)
-    expect unknown.bytes() == "error unknown_command that isn't a command\n"
-    expect unknown.is_closed()
-
-    long = write_bytes("b", "tap {"N".repeat(300)}\n", 1s)
-    expect long.bytes() == "error too_long a line can have 256 bytes\n"
-    expect long.is_closed()
+    expect replies_before_close("a", "fly\ntap N1A\n")
+      == ["error unknown_command that isn't a command"]
+    expect replies_before_close("b", "tap {"N".repeat(300)}\n")
+      == ["error too_long a line can have 256 bytes"]
   })
 }
 
 test "a shutdown doesn't wait for a client that is idle or waiting" with scenarios {
   with_server(() => {
     expect_ok("a", ["tap N1A", "speed 20"])
-    expect write_bytes("waiter", "wait\n", 1s).bytes() == ""
+    expect replies_within(1s, "waiter", "wait\n") == []
     expect_prompt_shutdown()
     expect next_reply("waiter") == "error shutting_down the server is stopping"
   })
@@ -232,17 +229,17 @@ test "a shutdown doesn't wait for a client that is idle or waiting" with scenari
 test "every kind of change interrupts a recording, even in its last second" with scenarios {
   with_server(() => {
     expect_ok("a", ["zero"])
-    expect write_bytes("recorder", "record 300\n", each(1s, 299s)).bytes() == ""
+    expect replies_within(each(1s, 299s), "recorder", "record 300\n") == []
     change = each("speed 0.1", "angle 0.1", "zero", "block N1A", "unblock N5B", "rating 29")
     expect_ok("a", [change])
-    expect write_bytes("recorder", "", 10ms).bytes().starts_with("refused interrupted ")
+    expect replies_within(10ms, "recorder") == [interrupted]
   })
 }
 
 test "a question, a refusal or a repeated request leaves a recording alone" with scenarios {
   with_server(() => {
     expect_ok("a", ["zero", "speed 10"])
-    expect write_bytes("recorder", "record 20\n", 10s).bytes() == ""
+    expect replies_within(10s, "recorder", "record 20\n") == []
     expect_ok("a", ["status", "limit 90", "tap N1A", "wait", "record 1"])
 
     expect_ok("a", ["speed 10", "angle 0", "block N5B", "unblock N1A"])
@@ -256,8 +253,8 @@ test "the longest recording takes its five minutes, and finds the pattern's load
   with_server(() => {
     expect_ok("a", ["unblock N5B", "unblock E2D", "zero", "angle 202.5", "speed 23", "wait"])
 
-    expect write_bytes("a", "record 300\n", 299_900ms).bytes() == ""
-    reply = write_bytes("a", "", 200ms).bytes().utf8_lossy().trim()
+    expect replies_within(299_900ms, "a", "record 300\n") == []
+    [reply] = replies_within(200ms, "a") else panic("the recording has ended")
     truth = pattern.true_loads(230, 2025)
     expect (number_in(reply, "force_east_n") - F64(truth.east_nn) / 1e9).abs() < 0.02
     expect (number_in(reply, "force_north_n") - F64(truth.north_nn) / 1e9).abs() < 0.02
@@ -344,17 +341,29 @@ const stopped = "refused stopped another script stopped the fan, so connect agai
 
 // Opens the connections, and sends nothing on them.
 fn connect(connections: [Str]) {
-  for connection in connections { expect write_bytes(connection, "", 10ms).bytes() == "" }
+  for connection in connections { expect replies_within(10ms, connection) == [] }
 }
 
-// Sends text on the named connection, and returns the replies that come in that time.
-fn replies_within(time: Duration, connection: Str, text: Str) -> List<Text> {
-  write_bytes_until(connection, text, time, _ => false)
-    .bytes()
-    .utf8_lossy()
-    .lines()
-    .map(line => copy line)
+// Sends any text just as it is, and returns the replies that come in that time.
+fn replies_within(time: Duration, connection: Str, text: Str = "") -> List<Text> {
+  whole_lines(write_bytes_until(connection, text, time, _ => false).bytes())
 }
+
+// Sends text that makes the server hang up, and returns what it said first.
+fn replies_before_close(connection: Str, text: Str) -> List<Text> {
+  received = write_bytes(connection, text, 1s)
+  expect received.is_closed()
+  whole_lines(received.bytes())
+}
+
+fn whole_lines(received: [u8]) -> List<Text> {
+  var lines = received.utf8_lossy().split('\n').map(line => copy line)
+  unfinished = lines.pop()
+  expect unfinished == ""
+  lines
+}
+
+fn send_without_reading(connection: Str, text: Str) { _ = write_bytes(connection, text, 0s) }
 
 test "a stop holds against the speed that a killed script left queued" with scenarios {
   with_server(() => {
@@ -377,7 +386,7 @@ test "a stop holds against a speed that's queued behind a wait" with scenarios {
     expect replies_within(2s, "a", "speed 20\nwait\nspeed 21\n")
       == ["ok speed=20.0 angle=0.0 settles_in=13.0"]
     expect_ok("b", ["speed 0"])
-    expect replies_within(10s, "a", "") == ["ok speed=0.0 angle=0.0", stopped]
+    expect replies_within(10s, "a") == ["ok speed=0.0 angle=0.0", stopped]
   })
 }
 
@@ -386,7 +395,7 @@ test "a stop in still air interrupts nothing, and bars the others for good" with
     connect(["a", "b"])
     expect replies_within(5s, "a", "zero\nrecord 10\nspeed 20\n") == ["ok zero_expires_in=600.0"]
     expect ask("b", "speed 0") == "ok speed=0.0 angle=0.0 settles_in=0.0"
-    [recorded, refused] = replies_within(10s, "a", "") else panic("each line gets a reply")
+    [recorded, refused] = replies_within(10s, "a") else panic("each line gets a reply")
     expect recorded.starts_with("ok speed=0.0 angle=0.0 force_n=")
     expect refused == stopped
 
@@ -414,7 +423,7 @@ test "a script's own stop doesn't bar it" with scenarios {
     var replies = replies_within(1s, "a", lines)
     for _ in 0..9 {
       expect_ok("b", ["status"])
-      replies += replies_within(5s, "a", "")
+      replies += replies_within(5s, "a")
     }
 
     expect replies.size == 8
@@ -535,7 +544,7 @@ test "a sweep sends the earlier replies first, and holds back the later lines" w
   with_server(() => {
     expect replies_within(17s, "a", "limit 0\nsweep 20 0 0 10\nstatus\n")
       == ["ok angle=0.0 limit=22.3"]
-    [summary, status] = replies_within(2s, "a", "") else panic("each line gets a reply")
+    [summary, status] = replies_within(2s, "a") else panic("each line gets a reply")
     expect summary.starts_with("ok sweep=1 state=done ")
     expect status.starts_with("ok speed=20.0 angle=0.0 target_speed=0.0 target_angle=0.0 ")
   })
@@ -550,7 +559,7 @@ test "a stop or a change ends a sweep at once, at any stage, and the tunnel stay
     expect_ok("b", ["speed 10", "wait"])
     expect replies_within(delay, "a", "sweep 20 0 10 10\n") == []
     expect_ok("b", [line])
-    expect replies_within(10ms, "a", "") == [if line == "speed 0" { stopped } else { interrupted }]
+    expect replies_within(10ms, "a") == [if line == "speed 0" { stopped } else { interrupted }]
 
     left = ask("b", "status")
     wait(50s)
@@ -640,7 +649,7 @@ test "a stop while the fan is slowing for a zero ends the sweep, and keeps its r
     expect slowing.contains(" target_speed=0.0 ") and number_in(slowing, "speed") > 5.0
     recorded = ask("b", "result 1 0")
     expect_ok("b", ["speed 0"])
-    expect replies_within(10ms, "a", "") == [stopped]
+    expect replies_within(10ms, "a") == [stopped]
     expect ask("a", "sweep 20 0 10 10 300") == stopped
 
     wait(1m)
@@ -661,9 +670,9 @@ test "a question leaves a sweep alone, and a change interrupts it with the fan r
     expect_ok("b", ["status", "speed 20", "angle 10", "block N5B", "wait", "record 1"])
 
     for line in ["speed 30", "zero"] { expect ask("b", line).starts_with("refused ") }
-    expect replies_within(50s, "a", "") == []
+    expect replies_within(50s, "a") == []
     expect_ok("b", ["block W1A"])
-    expect replies_within(10ms, "a", "") == [interrupted]
+    expect replies_within(10ms, "a") == [interrupted]
     summary = ask("b", "summary")
     expect summary.contains(" state=interrupted ")
       and summary.contains(" recorded=2 directions=10 ")
@@ -739,7 +748,7 @@ test "a sweep interrupts a recording, and waits for still air to take a zero of 
     expect_ok("a", ["zero", "angle 90", "speed 30"])
     expect replies_within(30s, "recorder", "record 300\n") == []
     expect replies_within(10ms, "a", "sweep 20 0 0 10 300\n") == []
-    expect replies_within(10ms, "recorder", "") == [interrupted]
+    expect replies_within(10ms, "recorder") == [interrupted]
 
     // The fan takes 15 s to stop, and the air 3 s more.
     wait(17s)
@@ -808,7 +817,7 @@ test "only a new rating interrupts a recording, and the zero is kept" with scena
 
     expect replies_within(10s, "a", "record 60\n") == []
     expect ask("b", "rating 40") == "ok rating_n=40"
-    expect replies_within(10ms, "a", "") == [interrupted]
+    expect replies_within(10ms, "a") == [interrupted]
     expect ask("b", "status").contains(" target_speed=20.0 target_angle=0.0 settles_in=0.0 ")
     expect ask("a", "record").starts_with("ok speed=20.0 angle=0.0 force_n=")
   })
@@ -822,7 +831,7 @@ test "only a new rating interrupts a sweep" with scenarios {
     expect ask("b", "summary").contains(" state=running ")
 
     expect ask("b", "rating 40") == "ok rating_n=40"
-    expect replies_within(10ms, "a", "") == [interrupted]
+    expect replies_within(10ms, "a") == [interrupted]
     summary = ask("b", "summary")
     expect summary.contains(" state=interrupted ")
       and summary.contains(" recorded=1 directions=10 ")
@@ -899,7 +908,7 @@ test "a rating neither lifts a bar nor bars anyone" with scenarios {
 
 // Sends text, and closes the connection after a while without reading the replies.
 fn send_and_leave(text: Str, after: Duration) {
-  _ = write_bytes("leaver", text, 0s)
+  send_without_reading("leaver", text)
   wait(after)
   close("leaver")
 }
@@ -986,7 +995,7 @@ test "a script that leaves has just the effect of one that stays" (
   text = queue.map(queued => "{queued.line}\n").join("") + last_lines
   with_server(() => {
     connect(["a"])
-    _ = write_bytes("stayer", text, 0s)
+    send_without_reading("stayer", text)
     expected = outcome()
 
     scenarios.kill()
@@ -1000,7 +1009,7 @@ test "a script that leaves has just the effect of one that stays" (
 
 test "a script that stops reading its replies still has its stop run" with scenarios {
   with_server(() => {
-    _ = write_bytes("deaf", "speed 20\n{"status\n".repeat(3000)}speed 0\n", 0s)
+    send_without_reading("deaf", "speed 20\n{"status\n".repeat(3000)}speed 0\n")
     wait(30s)
     expect ask("a", "status").contains(" target_speed=20.0 ")
     wait(45s)
@@ -1050,7 +1059,7 @@ test "a stop holds against a queued turn, and a barred script's refusals interru
     start_wind_from_a()
     expect replies_within(3s, "a", "record 300\nangle 180\n") == []
     expect ask("b", "speed 0") == "ok speed=0.0 angle=0.0 settles_in=8.0"
-    expect replies_within(10ms, "a", "") == [interrupted, stopped]
+    expect replies_within(10ms, "a") == [interrupted, stopped]
     expect ask("b", "wait") == "ok speed=0.0 angle=0.0"
     expect ask("b", "angle 90") == "ok speed=0.0 angle=90.0 settles_in=12.0"
 
