@@ -1,57 +1,22 @@
 // These tests run the real main on a simulated network and clock, so a wait takes no time and a
 // race can be repeated.
 import tasks
-import server/scenarios { checkpoint, close, send_sigterm, wait, write_bytes, write_bytes_until }
+import server/scenarios { checkpoint, close, wait }
+import ./model { tenths }
+import ./motion
 import ./pattern
 import ./scanner { Scanner }
-import ./motion
-import ./model { tenths }
 import ./strength
 import ./units
-
-fn with_server(scenario: fn()) {
-  scenarios.run(main, settings: ["--listen", "127.0.0.1:8090"], scenario)
+import ./scenes/steps {
+  ask, connect, expect_ok, expect_prompt_shutdown, field_in, interrupted, next_reply, no_result,
+  number_in, race, replies_before_close, replies_within, send_and_leave, send_without_reading,
+  stopped, tenths_in,
 }
 
-// Sends a line on the named connection, which stays open, and returns the next reply.
-fn ask(connection: Str, line: Str) -> Text { send_and_read(connection, "{line}\n") }
-
-// Waits for the reply to a line that was sent earlier.
-fn next_reply(connection: Str) -> Text { send_and_read(connection, "") }
-
-fn send_and_read(connection: Str, text: Str) -> Text {
-  reply = write_bytes_until(connection, text, 10m, so_far => so_far.bytes().ends_with("\n"))
-  reply.bytes().utf8_lossy().trim()
-}
-
-// Asks each line in turn.
-fn expect_ok(connection: Str, lines: [Str]) {
-  for line in lines { expect ask(connection, line).starts_with("ok ") }
-}
-
-// Asks all the lines at once, each on a connection of its own, and tries them in many orders.
-fn race(lines: [Str]) -> List<Text> {
-  simulate(only: [], () => tasks.map_index(lines.size, i => ask("script-{i}", lines[i])))
-}
-
-fn expect_prompt_shutdown() {
-  since = checkpoint()
-  send_sigterm()
-  expect since.exit_codes() == [0]
-  expect checkpoint().at - since.at < 1000
-}
-
-fn field_in(reply: Str, key: Str) -> Text {
-  field = reply.words().first_where(word => word.starts_with("{key}=")) else panic("no such field")
-  field.trim_prefix("{key}=")
-}
-
-fn number_in(reply: Str, key: Str) -> F64 {
-  field_in(reply, key).to_float() else panic("not a number")
-}
-
-fn tenths_in(reply: Str, key: Str) -> Int {
-  (units.Tenths.read(field_in(reply, key)) else panic("not in tenths")).units
+// Only this file can see main, so the scenes in scenes/ start it through here.
+pub fn with_server(options: [Str] = [], scenario: fn()) {
+  scenarios.run(main, settings: ["--listen", "127.0.0.1:8090"] + options, scenario)
 }
 
 test "a tap is described" with scenarios {
@@ -190,7 +155,7 @@ test "a result names the taps that are blocked, and needs a neighbor for each" w
 }
 
 test "a time scale speeds up the moves, the recordings and the zero's aging alike" with scenarios {
-  scenarios.run(main, settings: ["--listen", "127.0.0.1:8090", "--time-scale", "10"], () => {
+  with_server(["--time-scale", "10"], () => {
     expect ask("a", "zero") == "ok zero_expires_in=600.0"
     expect ask("a", "speed 14") == "ok speed=14.0 angle=0.0 settles_in=10.0"
     expect replies_within(2800ms, "a", "record 20\n") == []
@@ -292,7 +257,7 @@ fn sinking_taps(seed: Int) -> List<Text> {
 test "the seed picks the sensors, whose drift is the only suction in still air" with scenarios {
   expected = sinking_taps(2)
   expect not sinking_taps(1).any(name => expected.has(name))
-  scenarios.run(main, settings: ["--listen", "127.0.0.1:8090", "--seed", "2"], () => {
+  with_server(["--seed", "2"], () => {
     expect_ok("a", ["zero"])
     reply = ask("a", "record 300")
     expect expected.any(name => reply.contains(" peak_tap={name} "))
@@ -336,34 +301,6 @@ test "the table keeps its pace while its target is trimmed" with scenarios {
     expect 10.9 <= number_in(ask("a", "status"), "angle") <= 11.1
   })
 }
-
-const stopped = "refused stopped another script stopped the fan, so connect again to start it"
-
-// Opens the connections, and sends nothing on them.
-fn connect(connections: [Str]) {
-  for connection in connections { expect replies_within(10ms, connection) == [] }
-}
-
-// Sends any text just as it is, and returns the replies that come in that time.
-fn replies_within(time: Duration, connection: Str, text: Str = "") -> List<Text> {
-  whole_lines(write_bytes_until(connection, text, time, _ => false).bytes())
-}
-
-// Sends text that makes the server hang up, and returns what it said first.
-fn replies_before_close(connection: Str, text: Str) -> List<Text> {
-  received = write_bytes(connection, text, 1s)
-  expect received.is_closed()
-  whole_lines(received.bytes())
-}
-
-fn whole_lines(received: [u8]) -> List<Text> {
-  var lines = received.utf8_lossy().split('\n').map(line => copy line)
-  unfinished = lines.pop()
-  expect unfinished == ""
-  lines
-}
-
-fn send_without_reading(connection: Str, text: Str) { _ = write_bytes(connection, text, 0s) }
 
 test "a stop holds against the speed that a killed script left queued" with scenarios {
   with_server(() => {
@@ -516,8 +453,6 @@ test "a recording that the blocked taps rule out is refused at once" with scenar
   })
 }
 
-const interrupted = "refused interrupted the tunnel was changed before the recording was done"
-
 test "a sweep slows for the angles that it passes, and takes the tunnel as it finds it"
     with scenarios {
   with_server(() => {
@@ -579,8 +514,6 @@ test "a shutdown doesn't wait for a sweep" with scenarios {
     expect next_reply("a") == "error shutting_down the server is stopping"
   })
 }
-
-const no_result = "refused no_result nothing is kept for that"
 
 test "any script can read a sweep's results, and one goes on when its script leaves"
     with scenarios {
@@ -904,13 +837,6 @@ test "a rating neither lifts a bar nor bars anyone" with scenarios {
     expect ask("a", "speed 25") == stopped
     expect_ok("b", ["speed 25"])
   })
-}
-
-// Sends text, and closes the connection after a while without reading the replies.
-fn send_and_leave(text: Str, after: Duration) {
-  send_without_reading("leaver", text)
-  wait(after)
-  close("leaver")
 }
 
 test "a stop that a script left queued runs in its turn, and bars the others" with scenarios {
