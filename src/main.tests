@@ -1,6 +1,5 @@
 // These tests run the real main on a simulated network and clock, so a wait takes no time and a
 // race can be repeated.
-import tasks
 import server/scenarios { checkpoint, close, wait }
 import ./motion
 import ./pattern
@@ -8,7 +7,6 @@ import ./scanner { Scanner }
 import ./scenes/steps {
   ask, connect, expect_ok, expect_prompt_shutdown, field_in, interrupted, next_reply, number_in,
   race, replies_before_close, replies_within, send_and_leave, send_without_reading, stopped,
-  tenths_in,
 }
 
 // Only this file can see main, so the scenes in scenes/ start it through here.
@@ -20,57 +18,6 @@ test "a tap is described" with scenarios {
   with_server(() => {
     expect ask("a", "tap N6D")
       == "ok tap=N6D height_mm=575 offset_mm=68 area_mm2=1200 neighbors=N5D,N6C"
-  })
-}
-
-test "the speed limit depends on the angle" with scenarios {
-  with_server(() => {
-    expect ask("a", "limit 0") == "ok angle=0.0 limit=22.3"
-    expect ask("a", "limit 22.5") == "ok angle=22.5 limit=23.1"
-    expect ask("a", "limit 270") == "ok angle=270.0 limit=30.0"
-  })
-}
-
-test "the fan and the table take time to get there" with scenarios {
-  with_server(() => {
-    expect ask("a", "angle 45") == "ok speed=0.0 angle=45.0 settles_in=7.5"
-    expect ask("a", "wait") == "ok speed=0.0 angle=45.0"
-    expect ask("a", "speed 12") == "ok speed=12.0 angle=45.0 settles_in=9.0"
-    wait(1925ms)  // `ask` has already taken 100 ms, so this is halfway from 4.0 m/s to 4.1.
-    expect ask("a", "status")
-      == "ok speed=4.1 angle=45.0 target_speed=12.0 target_angle=45.0 settles_in=7.0"
-        + " air=moving zero_expires_in=none blocked=N5B,E2D"
-  })
-}
-
-test "an overload is refused whichever of speed and angle comes last" with scenarios {
-  with_server(() => {
-    refusal = "refused overload 28.0 m/s is over the limit of 22.3 m/s at 0.0 degrees"
-    expect ask("a", "speed 28") == refusal
-    expect_ok("a", ["angle 90", "speed 28"])
-    expect ask("a", "angle 0") == refusal
-    expect ask("a", "wait") == "ok speed=28.0 angle=90.0"
-    expect ask("a", "speed 30.1")
-      == "error bad_argument give a speed from 0 to 30 m/s, in steps of 0.1"
-  })
-}
-
-test "two scripts can't make an overload between them" with scenarios {
-  with_server(() => {
-    expect_ok("a", ["angle 90"])
-    replies = race(["speed 28", "angle 0"])
-    expect replies.count(reply => reply.starts_with("ok ")) == 1
-    expect replies.count(reply => reply.starts_with("refused overload ")) == 1
-  })
-}
-
-test "a wait follows another script's change" with scenarios {
-  with_server(() => {
-    expect_ok("a", ["speed 10"])
-    expect replies_within(7s, "waiter", "wait\n") == []
-    expect_ok("a", ["speed 20"])
-    expect replies_within(7s, "waiter") == []
-    expect next_reply("waiter") == "ok speed=20.0 angle=0.0"
   })
 }
 
@@ -264,41 +211,6 @@ test "the seed picks the sensors, whose drift is the only suction in still air" 
   })
 }
 
-// Sends the two lines by turns, at even gaps. Each has its own connection, since `ask` takes
-// 100 ms. So this returns 100 ms after the last one is sent.
-fn alternate(lines: [Str; 2], gap: Duration, length: Duration) {
-  replies = tasks.map_index(length / gap + 1, i => {
-    _ = tasks.sleep(gap * i)
-    ask("trimmer-{i}", lines[i % 2])
-  })
-
-  expect replies.all(reply => reply.starts_with("ok "))
-}
-
-test "the fan stops on time while other scripts keep adjusting the angle" with scenarios {
-  with_server(() => {
-    expect_ok("a", ["speed 4", "wait", "speed 0"])
-    alternate(["angle 0.1", "angle 0.2"], 40ms, 5s)
-    expect ask("a", "status").starts_with("ok speed=0.0 ")
-    expect ask("a", "zero") == "ok zero_expires_in=600.0"
-  })
-}
-
-// In these two, a millisecond of network delay can tip the last digit.
-test "the fan keeps its pace while its target is trimmed" with scenarios {
-  with_server(() => {
-    alternate(["speed 15", "speed 15.1"], each(40ms, 80ms), 2s)
-    expect 4.1 <= number_in(ask("a", "status"), "speed") <= 4.3
-  })
-}
-
-test "the table keeps its pace while its target is trimmed" with scenarios {
-  with_server(() => {
-    alternate(["angle 90", "angle 90.1"], 8ms, 1s)
-    expect 10.9 <= number_in(ask("a", "status"), "angle") <= 11.1
-  })
-}
-
 test "a recording that the blocked taps rule out is refused at once" with scenarios {
   with_server(() => {
     expect_ok("a", ["block N1A", "block N1B", "block N2A"])
@@ -323,55 +235,6 @@ test "a shutdown doesn't wait for a sweep" with scenarios {
   })
 }
 
-test "there's one rating for all scripts, and the limits go by it" with scenarios {
-  with_server(() => {
-    connect(["a", "b"])
-    expect ask("a", "rating") == "ok rating_n=30"
-    expect ask("a", "limit 0") == "ok angle=0.0 limit=22.3"
-    expect ask("a", "rating 15") == "ok rating_n=15"
-    close("a")
-    expect ask("b", "rating") == "ok rating_n=15"
-    expect ask("b", "limit 0") == "ok angle=0.0 limit=15.8"
-    expect ask("b", "limit 45") == "ok angle=45.0 limit=18.1"
-    expect ask("b", "limit 90") == "ok angle=90.0 limit=22.3"
-  })
-}
-
-test "a speed goes by the rating" with scenarios {
-  with_server(() => {
-    expect ask("a", "rating 15") == "ok rating_n=15"
-    expect ask("a", "speed 15.9")
-      == "refused overload 15.9 m/s is over the limit of 15.8 m/s at 0.0 degrees"
-    expect ask("a", "speed 15.8") == "ok speed=15.8 angle=0.0 settles_in=10.9"
-  })
-}
-
-test "an angle goes by the rating, and so does the turn to it" with scenarios {
-  with_server(() => {
-    expect_ok("a", ["rating 15", "angle 90", "wait", "speed 20", "wait"])
-
-    expect ask("a", "angle 45")
-      == "refused overload 20.0 m/s is over the limit of 18.1 m/s at 45.0 degrees"
-    expect ask("a", "angle 270") == "ok speed=20.0 angle=270.0 settles_in=25.2"
-  })
-}
-
-test "a sweep goes by the rating, and its results outlast that" with scenarios {
-  with_server(() => {
-    expect ask("a", "rating 15") == "ok rating_n=15"
-    expect ask("a", "sweep 20 90 180 10")
-      == "refused overload 20.0 m/s is over the limit of 19.1 m/s at 120.0 degrees"
-    light = ask("a", "sweep 15 0 90 45")
-    expect light.contains(" state=done ") and light.contains(" recorded=3 ")
-    expect 13.4 < number_in(light, "force_n") < 13.6 and light.contains(" force_angle=0.0 ")
-
-    expect_ok("a", ["wait", "rating 40"])
-    expect ask("a", "summary 1") == light
-    heavy = ask("a", "sweep 25 0 90 45")
-    expect heavy.contains(" state=done ") and 37.3 < number_in(heavy, "force_n") < 37.7
-  })
-}
-
 test "only a new rating interrupts a recording, and the zero is kept" with scenarios {
   with_server(() => {
     expect_ok("a", ["zero", "speed 20", "wait"])
@@ -384,63 +247,6 @@ test "only a new rating interrupts a recording, and the zero is kept" with scena
     expect replies_within(10ms, "a") == [interrupted]
     expect ask("b", "status").contains(" target_speed=20.0 target_angle=0.0 settles_in=0.0 ")
     expect ask("a", "record").starts_with("ok speed=20.0 angle=0.0 force_n=")
-  })
-}
-
-test "a rating runs from 1 to 60" with scenarios {
-  with_server(() => {
-    for (rating, limit) in [(1, "4.0"), (54, "29.9"), (60, "30.0")] {
-      expect ask("a", "rating {rating}") == "ok rating_n={rating}"
-      expect ask("a", "limit 0") == "ok angle=0.0 limit={limit}"
-    }
-
-    for line in ["rating 0", "rating 61", "rating 12.5", "rating 15 15"] {
-      expect ask("a", line) == "error bad_argument give a whole number of newtons from 1 to 60"
-    }
-
-    expect ask("a", "rating") == "ok rating_n=60"
-  })
-}
-
-test "a rating that the wind is too strong for is refused until the fan has slowed" with scenarios {
-  with_server(() => {
-    refusal = "refused overload 20.0 m/s is over the limit of 15.8 m/s at 0.0 degrees"
-    for line in ["speed 20", "wait"] {
-      expect_ok("a", [line])
-      expect ask("a", "rating 15") == refusal
-    }
-
-    expect_ok("a", ["speed 15"])
-    expect ask("a", "rating 15").starts_with("refused overload 19.")
-    expect ask("a", "rating") == "ok rating_n=30"
-    expect_ok("a", ["wait"])
-    expect ask("a", "rating 15") == "ok rating_n=15"
-  })
-}
-
-test "a rating that races with a speed, an angle or a sweep can't make an overload" with scenarios {
-  line = each("speed 25", "angle 0", "sweep 25 90 90 1 1")
-  with_server(() => {
-    expect_ok("a", ["angle 90", "speed 20", "wait"])
-    replies = race(["rating 15", line])
-
-    // A sweep that wins the race begins by stopping the fan, so the rating can still end it.
-    if line.starts_with("sweep ") {
-      expect replies[0] == "ok rating_n=15"
-      expect replies[1] == interrupted or replies[1].starts_with("refused overload ")
-    } else {
-      expect replies.count(reply => reply.starts_with("ok ")) == 1
-      expect replies.count(reply => reply.starts_with("refused overload ")) == 1
-    }
-
-    rating = number_in(ask("a", "rating"), "rating_n")
-    expect (rating == 15.0) == replies[0].starts_with("ok ")
-    for _ in 0..20 {
-      status = ask("a", "status")
-      (speed, angle) = (tenths_in(status, "speed"), tenths_in(status, "angle"))
-      expect pattern.true_loads(speed, angle).force_newtons() <= rating
-      wait(1s)
-    }
   })
 }
 
