@@ -1,16 +1,27 @@
-// These tests run the real main on a simulated network and clock, so a wait takes no time and a
-// race can be repeated.
-import server/scenarios { close, wait }
+// A scene runs the real main on a simulated network and clock, so a wait takes no time and a race
+// can be repeated. These are about its options and its shutdown, and scenes/ has the other
+// subjects.
+import server/scenarios { wait }
 import ./motion
 import ./scanner { Scanner }
 import ./scenes/steps {
-  ask, connect, expect_ok, expect_prompt_shutdown, field_in, next_reply, number_in,
-  replies_before_close, replies_within, send_and_leave, send_without_reading, stopped,
+  ask, expect_ok, expect_prompt_shutdown, next_reply, number_in, replies_within, send_and_leave,
 }
 
 // Only this file can see main, so the scenes in scenes/ start it through here.
 pub fn with_server(options: [Str] = [], scenario: fn()) {
   scenarios.run(main, settings: ["--listen", "127.0.0.1:8090"] + options, scenario)
+}
+
+// The sensors that drift down the fastest, which rounding could put in any order.
+fn sinking_taps(seed: Int) -> List<Text> {
+  sensors = Scanner { seed }
+  still = motion.Setting { speed: 0, angle: 0 }
+  lows = List.filled_by(
+    tower.tap_count,
+    tap => sensors.trace(tap, still, sensors.take_zero(0), 0, 300_000).lowest,
+  )
+  tower.taps_where(tap => lows.all(low => lows[tap] <= low + 3)).map(tap => tower.name(tap))
 }
 
 test "a time scale speeds up the moves, the recordings and the zero's aging alike" with scenarios {
@@ -23,42 +34,6 @@ test "a time scale speeds up the moves, the recordings and the zero's aging alik
     wait(57s)
     expect ask("a", "record 1").starts_with("refused zero_expired ")
   })
-}
-
-test "a bad argument or a blank line leaves the connection open" with scenarios {
-  with_server(() => {
-    expect ask("a", "tap N9Z") == "error bad_argument give a tap from N1A to W6D"
-    expect ask("a", "\r\n \ntap N1A\r").starts_with("ok tap=N1A ")
-  })
-}
-
-test "an unknown command or a long line closes the connection" with scenarios {
-  with_server(() => {
-    expect replies_before_close("a", "fly\ntap N1A\n")
-      == ["error unknown_command that isn't a command"]
-    expect replies_before_close("b", "tap {"N".repeat(300)}\n")
-      == ["error too_long a line can have 256 bytes"]
-  })
-}
-
-test "a shutdown doesn't wait for a client that is idle or waiting" with scenarios {
-  with_server(() => {
-    expect_ok("a", ["tap N1A", "speed 20"])
-    expect replies_within(1s, "waiter", "wait\n") == []
-    expect_prompt_shutdown()
-    expect next_reply("waiter") == "error shutting_down the server is stopping"
-  })
-}
-
-// The sensors that drift down the fastest, which rounding could put in any order.
-fn sinking_taps(seed: Int) -> List<Text> {
-  sensors = Scanner { seed }
-  still = motion.Setting { speed: 0, angle: 0 }
-  lows = List.filled_by(
-    tower.tap_count,
-    tap => sensors.trace(tap, still, sensors.take_zero(0), 0, 300_000).lowest,
-  )
-  tower.taps_where(tap => lows.all(low => lows[tap] <= low + 3)).map(tap => tower.name(tap))
 }
 
 test "the seed picks the sensors, whose drift is the only suction in still air" with scenarios {
@@ -74,6 +49,15 @@ test "the seed picks the sensors, whose drift is the only suction in still air" 
   })
 }
 
+test "a shutdown doesn't wait for a client that is idle or waiting" with scenarios {
+  with_server(() => {
+    expect_ok("a", ["tap N1A", "speed 20"])
+    expect replies_within(1s, "waiter", "wait\n") == []
+    expect_prompt_shutdown()
+    expect next_reply("waiter") == "error shutting_down the server is stopping"
+  })
+}
+
 test "a shutdown doesn't wait for a sweep" with scenarios {
   with_server(() => {
     expect replies_within(1m, "a", "sweep 20 0 90 10 300\n") == []
@@ -82,118 +66,10 @@ test "a shutdown doesn't wait for a sweep" with scenarios {
   })
 }
 
-test "a script's whole lines run after it has left, but not one with no ending" with scenarios {
-  with_server(() => {
-    expect_ok("leaver", ["zero", "speed 20", "wait"])
-
-    send_and_leave("{"record 10\n".repeat(3)}speed 0\nspeed 5", 0s)
-    wait(60s)
-    expect ask("a", "status").starts_with("ok speed=0.0 angle=0.0 target_speed=0.0 ")
-  })
-}
-
-test "every sweep that a script left queued is run" with scenarios {
-  with_server(() => {
-    send_and_leave("rating 40\nsweep 10 0 10 10 1\nsweep 15 0 10 10 1\nsweep 20 0 10 10 1\n", 0s)
-    wait(2m)
-    expect ask("a", "summary 3").starts_with("ok sweep=3 state=done speed=20.0 ")
-  })
-}
-
-table Queued   | line: Str {
-  zero         | "zero"
-  speed        | "speed 10"
-  stop         | "speed 0"
-  angle        | "angle 30"
-  rating       | "rating 40"
-  block        | "block W1A\r"
-  wait         | "wait"
-  record       | "record 1"
-  sweep        | "sweep 5 20 20 1 1"
-  status       | "status"
-  blank        | ""
-  bad_argument | "speed 31"
-}
-
-type Queue = List<Queued> where it.size <= 10
-type Ending = whole | cut_short | unknown_command | longest_line | too_long
-
-// What a queue has done once it's over, apart from the times and the measured figures.
-fn outcome() -> List<Text> {
-  wait(3m)
-  status = ask("a", "status")
-  ["target_speed", "target_angle", "blocked"].map(key => field_in(status, key)) + [
-    "{status.contains(" zero_expires_in=none ")}",
-    ask("a", "rating"),
-    ask("a", "summary").cut_text(" force_n=").0,
-    "{ask("a", "speed 1") == stopped}",
-  ]
-}
-
-test "a script that leaves has just the effect of one that stays" (
-  queue: Queue,
-  ending: Ending,
-  stays_ms: u16,
-) with scenarios {
-  last_lines: Text = match ending {
-    :whole => "block S1A\n"
-    :cut_short => "block S1A"
-    :unknown_command => "fly\nblock S1A\n"
-    :longest_line => "{"block S1A".pad_end(256)}\r\n"
-    :too_long => "{"block S1A".pad_end(257)}\nblock S1A\n"
-  }
-
-  text = queue.map(queued => "{queued.line}\n").join("") + last_lines
-  with_server(() => {
-    connect(["a"])
-    send_without_reading("stayer", text)
-    expected = outcome()
-
-    scenarios.kill()
-    close("a")
-    scenarios.start([])
-    connect(["a"])
-    send_and_leave(text, 1ms * (stays_ms / 8))
-    expect outcome() == expected
-  })
-}
-
-test "a script that stops reading its replies still has its stop run" with scenarios {
-  with_server(() => {
-    send_without_reading("deaf", "speed 20\n{"status\n".repeat(3000)}speed 0\n")
-    wait(30s)
-    expect ask("a", "status").contains(" target_speed=20.0 ")
-    wait(45s)
-    expect ask("a", "status").contains(" target_speed=0.0 ")
-  })
-}
-
 test "a shutdown doesn't wait for what a script left queued" with scenarios {
   with_server(() => {
     send_and_leave("zero\n{"record 10\n".repeat(9)}", 0s)
     wait(35s)
     expect_prompt_shutdown()
-  })
-}
-
-test "a connection that's kept for an emergency stop still works after an hour" with scenarios {
-  with_server(() => {
-    connect(["b"])
-    expect_ok("a", ["speed 20"])
-    wait(1h)
-    expect ask("a", "speed 0") == "ok speed=0.0 angle=0.0 settles_in=13.0"
-    expect ask("b", "rating") == "ok rating_n=30"
-  })
-}
-
-// The silence may come before the first byte, between two lines or in the middle of one.
-test "a silence of any length, at any point, loses no reply" (minutes: u16, at: u8) with scenarios {
-  text = "rating\n\nspeed 0\r\n"
-  split = at % text.size
-  with_server(() => {
-    before = replies_within(4s, "a", text[..split])
-    wait(1m * minutes, jumps: 10)
-    expect before + replies_within(1s, "a", text[split..])
-      == ["ok rating_n=30", "ok speed=0.0 angle=0.0 settles_in=0.0"]
   })
 }

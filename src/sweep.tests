@@ -1,4 +1,4 @@
-// These take each step at an exact millisecond, which a scene in main.tests can't.
+// These take each step at an exact millisecond, which a scene can't.
 import ./model { Model }
 import ./recording { Seconds }
 import ./reply

@@ -1,5 +1,5 @@
 // These give the same commands to the tunnel and to a plain model, each at an exact millisecond.
-// A scene in main.tests can't, since its network delays each line a little.
+// A scene can't, since its network delays each line a little.
 import ./command
 import ./model { Model, tenths }
 import ./recording { Seconds }
