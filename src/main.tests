@@ -8,6 +8,8 @@ import ./scenes/steps {
   ask, expect_ok, expect_prompt_shutdown, next_reply, number_in, replies_within, send_and_leave,
 }
 
+const shutting_down = "error shutting_down the server is stopping"
+
 // Only this file can see main, so the scenes in scenes/ start it through here.
 pub fn with_server(options: [Str] = [], scenario: fn()) {
   scenarios.run(main, settings: ["--listen", "127.0.0.1:8090"] + options, scenario)
@@ -54,7 +56,7 @@ test "a shutdown doesn't wait for a client that is idle or waiting" with scenari
     expect_ok("a", ["tap N1A", "speed 20"])
     expect replies_within(1s, "waiter", "wait\n") == []
     expect_prompt_shutdown()
-    expect next_reply("waiter") == "error shutting_down the server is stopping"
+    expect next_reply("waiter") == shutting_down
   })
 }
 
@@ -62,7 +64,19 @@ test "a shutdown doesn't wait for a sweep" with scenarios {
   with_server(() => {
     expect replies_within(1m, "a", "sweep 20 0 90 10 300\n") == []
     expect_prompt_shutdown()
-    expect next_reply("a") == "error shutting_down the server is stopping"
+    expect next_reply("a") == shutting_down
+  })
+}
+
+// The sweep and the recording both end at 5 s, before either has next looked for a shutdown.
+test "a recording that ends just after a shutdown is answered, but a sweep takes no more steps"
+    with scenarios {
+  with_server(() => {
+    expect replies_within(1s, "a", "sweep 2 0 0 1 1\n") == []
+    expect replies_within(3700ms, "b", "record 1\n") == []
+    expect_prompt_shutdown()
+    expect replies_within(10ms, "a") == [shutting_down]
+    expect next_reply("b").starts_with("ok speed=2.0 angle=0.0 force_n=")
   })
 }
 

@@ -52,6 +52,19 @@ test "an unknown command or a long line closes the connection" with scenarios {
   })
 }
 
+test "a tap in lower case is a bad argument, and a command in upper case is unknown"
+    with scenarios {
+  with_server(() => {
+    connect(["a", "b"])
+    expect ask("a", "block n5b") == "error bad_argument give a tap from N1A to W6D"
+    expect ask("a", "unblock N5B") == "ok blocked=E2D"
+    expect ask("a", "unblock E2D") == "ok blocked=none"
+    expect replies_before_close("a", "STATUS\nspeed 10\n")
+      == ["error unknown_command that isn't a command"]
+    expect ask("b", "status").contains(" target_speed=0.0 ")
+  })
+}
+
 test "a connection that's kept for an emergency stop still works after an hour" with scenarios {
   with_server(() => {
     connect(["b"])

@@ -2,7 +2,7 @@
 import server/scenarios { close, wait }
 import /src/main { with_server }
 import /src/pattern
-import ./steps { ask, connect, expect_ok, interrupted, number_in, race, tenths_in }
+import ./steps { ask, connect, expect_ok, interrupted, number_in, race, replies_within, tenths_in }
 
 test "the speed limit depends on the angle" with scenarios {
   with_server(() => {
@@ -94,6 +94,19 @@ test "a sweep goes by the rating, and its results outlast that" with scenarios {
     expect ask("a", "summary 1") == light
     heavy = ask("a", "sweep 25 0 90 45")
     expect heavy.contains(" state=done ") and 37.3 < number_in(heavy, "force_n") < 37.7
+  })
+}
+
+test "a queued sweep goes by the rating that interrupted the one before it" with scenarios {
+  with_server(() => {
+    connect(["a", "b"])
+    sweeps = "sweep 10 0 0 10 60\nsweep 20 0 0 10 1\nsweep 15 0 0 10 1\n"
+    expect replies_within(30s, "a", sweeps) == []
+    expect ask("b", "rating 15") == "ok rating_n=15"
+    [first, second, third] = replies_within(1m, "a") else panic("each line gets a reply")
+    expect first == interrupted
+    expect second == "refused overload 20.0 m/s is over the limit of 15.8 m/s at 0.0 degrees"
+    expect third.starts_with("ok sweep=2 state=done speed=15.0 ")
   })
 }
 

@@ -54,6 +54,31 @@ test "a stop in still air interrupts nothing, and bars the others for good" with
   })
 }
 
+test "a turn that was accepted before a stop still finishes" with scenarios {
+  with_server(() => {
+    connect(["a", "b"])
+    expect ask("a", "angle 180") == "ok speed=0.0 angle=180.0 settles_in=21.0"
+    wait(5s)
+    expect ask("b", "speed 0").starts_with("ok speed=0.0 angle=180.0 ")
+    expect ask("a", "angle 180") == stopped
+    expect ask("b", "wait") == "ok speed=0.0 angle=180.0"
+  })
+}
+
+test "a barred script can't sweep again, but can still read its results" with scenarios {
+  with_server(() => {
+    connect(["a", "b"])
+    (summary, recorded) = (ask("a", "sweep 10 0 90 90 1"), ask("a", "result 1 90"))
+    expect summary.starts_with("ok sweep=1 state=done ")
+    expect recorded.starts_with("ok speed=10.0 angle=90.0 ")
+    expect_ok("b", ["speed 0"])
+    expect ask("a", "sweep 10 0 90 90 1") == stopped
+    expect (ask("a", "summary"), ask("a", "result 1 90")) == (summary, recorded)
+    expect ask("a", "limit 90") == "ok angle=90.0 limit=30.0"
+    expect ask("b", "sweep 10 0 0 10 1").starts_with("ok sweep=2 state=done ")
+  })
+}
+
 test "a script's own stop doesn't bar it" with scenarios {
   with_server(() => {
     connect(["a", "b"])
@@ -184,6 +209,21 @@ test "a stop holds against the rating that a script left queued" with scenarios 
     expect ask("b", "rating") == "ok rating_n=15"
     expect ask("b", "speed 25")
       == "refused overload 25.0 m/s is over the limit of 15.8 m/s at 0.0 degrees"
+  })
+}
+
+test "a stop holds against the sweep that a script left queued" with scenarios {
+  with_server(() => {
+    connect(["b"])
+    send_and_leave("sweep 10 0 0 10 60\nsweep 15 90 90 10 1\n", 0s)
+    wait(30s)
+    expect ask("b", "speed 0") == "ok speed=0.0 angle=0.0 settles_in=8.0"
+    wait(1m)
+    expect ask("b", "summary")
+      == "ok sweep=1 state=stopped speed=10.0 from=0.0 step=10.0 seconds=60 recorded=0"
+        + " directions=1 zeros=1"
+    expect ask("b", "status")
+      .starts_with("ok speed=0.0 angle=0.0 target_speed=0.0 target_angle=0.0 ")
   })
 }
 
