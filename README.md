@@ -215,5 +215,5 @@ Each of these holds within the limits under "Where the proofs stop".
   checks the summary of 360 directions against their results, on the built server.
 - That a script that leaves has the same effect as one that stays, over generated queues of commands.
   test/leaving.py closes and resets connections to the built server.
-- The protocol: parsing, the clock, waiting, silence, scripts that race, and shutdown. test/sweep.py
+- The protocol: parsing, the clock, waiting, silence, scripts that race, and shutdown. test/recordings.py
   runs the built server around the compass, and makes 100 of the longest recordings at once.

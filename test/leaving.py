@@ -3,74 +3,54 @@
 
 A scene can't reset a connection, or show what the system keeps of one that has been reset.
 """
+import contextlib
 import fcntl
-import os
 import socket
-import struct
-import subprocess
 import termios
 import time
 
-PORT = int(os.environ["PORT"])
+from harness import Script, running_server
 
 
-def connect():
-    return socket.create_connection(("127.0.0.1", PORT), timeout=60)
-
-
-def ask(line):
-    with connect() as script:
-        script.sendall(line.encode() + b"\n")
-        return script.makefile().readline()
+# Each case's stop bars the earlier connections.
+def ask_anew(line):
+    with contextlib.closing(Script()) as script:
+        return script.ask(line)
 
 
 def wait_until(is_reached, case):
     deadline = time.monotonic() + 20
     while not is_reached():
-        assert time.monotonic() < deadline, (case, ask("status"))
+        assert time.monotonic() < deadline, (case, ask_anew("status"))
         time.sleep(0.001)
 
 
 def has_all_arrived(script):
-    return fcntl.ioctl(script, termios.TIOCOUTQ, bytes(4)) == bytes(4)
-
-
-def close(script):
-    script.close()
-
-
-def reset(script):
-    script.setsockopt(socket.SOL_SOCKET, socket.SO_LINGER, struct.pack("ii", 1, 0))
-    script.close()
+    return fcntl.ioctl(script.socket, termios.TIOCOUTQ, bytes(4)) == bytes(4)
 
 
 def half_close_and_reset(script):
-    script.shutdown(socket.SHUT_WR)
-    reset(script)
+    script.socket.shutdown(socket.SHUT_WR)
+    script.reset()
 
 
 def leave_a_stop_queued(leave, ahead, padding, delay):
     case = (leave.__name__, ahead, padding, delay)
     for line in ["wait", "zero", "unblock W1A", "speed 2"]:
-        assert ask(line).startswith("ok "), (case, line)
+        assert ask_anew(line).startswith("ok "), (case, line)
 
-    script = connect()
+    script = Script()
     lines = [*ahead, "block W1A", *["status"] * padding, "speed 0", "speed 5"]
-    script.sendall("\n".join(lines).encode())
+    script.socket.sendall("\n".join(lines).encode())
     wait_until(lambda: has_all_arrived(script), case)
     time.sleep(delay)
     leave(script)
-    wait_until(lambda: " air=still " in (status := ask("status")) and "W1A" in status, case)
+    wait_until(lambda: " air=still " in (status := ask_anew("status")) and "W1A" in status, case)
 
 
-command = [os.environ["PROGRAM"], "--listen", f"127.0.0.1:{PORT}", "--time-scale", "100"]
-server = subprocess.Popen(command, stdout=subprocess.PIPE)
-try:
-    assert server.stdout.readline().startswith(b"listening on ")
-    for leave in [close, reset, half_close_and_reset]:
+with running_server("--time-scale", "100"):
+    for leave in [Script.close, Script.reset, half_close_and_reset]:
         for ahead in [[], ["wait"], ["record 2"] * 3, ["sweep 2 0 0 1 1", "speed 2"]]:
             for padding in [0, 8000]:
                 for delay in [0, 0.02]:
                     leave_a_stop_queued(leave, ahead, padding, delay)
-finally:
-    server.kill()

@@ -1,50 +1,26 @@
 #!/usr/bin/env python3
 """Runs the sweep command on the built server, with the most directions and with a lost connection."""
-import os
-import socket
-import struct
-import subprocess
 import time
 
-PORT = int(os.environ["PORT"])
+from harness import Script, expect_clean_shutdown, ok_fields, running_server
 
 # These are the fewest on a face that leave every other tap a measured neighbor.
 OPEN = ["1B", "2D", "3A", "4C", "5A", "6B", "6D"]
 
 
-class Script:
-    def __init__(self):
-        self.socket = socket.create_connection(("127.0.0.1", PORT), timeout=120)
-        self.replies = self.socket.makefile()
-
-    def send(self, line):
-        self.socket.sendall(line.encode() + b"\n")
-
-    def ask(self, line):
-        self.send(line)
-        word, *fields = self.replies.readline().split()
-        assert word == "ok", (line, word, fields)
-        return dict(field.split("=") for field in fields)
-
-    def reset(self):
-        self.socket.setsockopt(socket.SOL_SOCKET, socket.SO_LINGER, struct.pack("ii", 1, 0))
-        self.replies.close()
-        self.socket.close()
-
-
 def sweep_the_most_directions_with_the_most_taps_blocked():
-    script = Script()
+    script = Script(timeout=120)
     taps = [f"{face}{row}{column}" for face in "NESW" for row in range(1, 7) for column in "ABCD"]
     blocked = [tap for tap in taps if tap[1:] not in OPEN]
     for tap in taps:
-        script.ask(f"{'block' if tap in blocked else 'unblock'} {tap}")
+        script.expect_ok(f"{'block' if tap in blocked else 'unblock'} {tap}")
 
     # So slow a wind gives many ties.
-    summary = script.ask("sweep 2 180 179 1 1")
+    summary = ok_fields(script.ask("sweep 2 180 179 1 1"))
     assert (summary["state"], summary["recorded"]) == ("done", "360"), summary
     assert int(summary["zeros"]) >= 3 and summary["substituted"] == ",".join(blocked), summary
 
-    results = [script.ask(f"result 1 {(180 + index) % 360}") for index in range(360)]
+    results = [ok_fields(script.ask(f"result 1 {(180 + index) % 360}")) for index in range(360)]
     for key, angle_key in [
         ("force_n", "force_angle"),
         ("twist_nm", "twist_angle"),
@@ -57,7 +33,7 @@ def sweep_the_most_directions_with_the_most_taps_blocked():
 
 def wait_until(script, is_reached):
     deadline = time.monotonic() + 60
-    while not is_reached(summary := script.ask("summary")):
+    while not is_reached(summary := ok_fields(script.ask("summary"))):
         assert time.monotonic() < deadline, summary
         time.sleep(0.01)
 
@@ -69,17 +45,11 @@ def sweep_for_a_script_whose_connection_is_reset():
     wait_until(watcher, lambda summary: summary["sweep"] != "1")
     script.reset()
     wait_until(watcher, lambda summary: (summary["sweep"], summary["state"]) == ("3", "done"))
-    assert watcher.ask("summary 2")["state"] == "done"
-    assert watcher.ask("status")["target_speed"] == "0.0"
+    assert ok_fields(watcher.ask("summary 2"))["state"] == "done"
+    assert ok_fields(watcher.ask("status"))["target_speed"] == "0.0"
 
 
-command = [os.environ["PROGRAM"], "--listen", f"127.0.0.1:{PORT}", "--time-scale", "100"]
-server = subprocess.Popen(command, stdout=subprocess.PIPE)
-try:
-    assert server.stdout.readline().startswith(b"listening on ")
+with running_server("--time-scale", "100") as server:
     sweep_the_most_directions_with_the_most_taps_blocked()
     sweep_for_a_script_whose_connection_is_reset()
-    server.terminate()
-    assert server.wait(10) == 0
-finally:
-    server.kill()
+    expect_clean_shutdown(server)
