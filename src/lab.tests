@@ -1,20 +1,13 @@
+import ./helpers { finish_pending, plan_of }
 import ./motion { Setting }
 
-fn short_plan(speed: Speed) -> Plan {
-  Plan.between(speed, 0, 100, 100, 1) else panic("that's a plan")
-}
+fn short_plan(speed: Speed) -> Plan { plan_of(speed, 0, 100, 100, 1) }
 
 // Takes the latest sweep's next step just as it's due, and returns that time.
 fn step(edit state: Lab, script: Script, not_before: Time) -> Time {
   latest = state.latest_sweep else panic("a sweep has started")
   now = max(not_before, latest.due())
-  report: Report? = if latest.pending is some(pending) {
-    pending.finish(latest.tunnel, now)
-  } else {
-    none
-  }
-
-  state.advance_sweep(script, now, report)
+  state.advance_sweep(script, now, finish_pending(latest, now))
   state.end_disturbed_sweep()
   now
 }

@@ -1,6 +1,8 @@
+import ./helpers { tap_named }
+
 fn one_pascal_at(name: Str) -> Loads {
   var pressures: [Pressure; tap_count] = [0; tap_count]
-  pressures[tower.find_tap(name) else panic("no such tap")] = 1000
+  pressures[tap_named(name)] = 1000
   sum(pressures)
 }
 

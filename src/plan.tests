@@ -1,3 +1,5 @@
+import ./helpers { plan_of }
+
 fn angles(from: Angle, to: Angle, step: Angle) -> List<Angle>? {
   plan = try Plan.between(200, from, to, step, 5)
   List.filled_by(plan.directions, index => plan.setting(index).angle)
@@ -43,8 +45,7 @@ test "the directions are those that a walk around the compass finds" (
 }
 
 fn overloaded_angle(speed: Speed, from: Angle, to: Angle, step: Angle) -> Angle? {
-  plan = Plan.between(speed, from, to, step, 5) else panic("that's a plan")
-  plan.first_overload(30)?.angle
+  plan_of(speed, from, to, step, 5).first_overload(30)?.angle
 }
 
 test "only a plan's own directions can overload it, and the first of them is named" {

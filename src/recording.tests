@@ -1,7 +1,6 @@
+import ./helpers { tap_named }
 import ./pattern
 import ./strength
-
-fn tap_named(name: Str) -> Tap { tower.find_tap(name) else panic("no such tap") }
 
 // A tunnel that was zeroed and then given this setting, all at time 0.
 fn running_at(speed: units.Speed, angle: units.Angle) -> Tunnel {

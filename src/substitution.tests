@@ -1,4 +1,4 @@
-fn tap_named(name: Str) -> Tap { tower.find_tap(name) else panic("no such tap") }
+import ./helpers { tap_named }
 
 // Every tap reads 9000, apart from the ones that are listed.
 fn measured_with(changes: [(Str, Pressure?)]) -> Measured {

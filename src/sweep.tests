@@ -1,26 +1,16 @@
 // These take each step at an exact millisecond, which a scene can't.
+import ./helpers { finish_pending, plan_of }
 import ./model { Model }
-import ./recording { Seconds }
 import ./reply
 import ./strength { Rating }
 import ./units { Angle, Speed }
-
-fn plan_of(speed: Speed, from: Angle, to: Angle, step: Angle, seconds: Seconds) -> Plan {
-  Plan.between(speed, from, to, step, seconds) else panic("that's a plan")
-}
 
 // Takes each step `lag` ms after it's due, as a busy server would. Returns when it ended.
 fn run_to_end(edit sweep: Sweep, started_at: Time, lag: Time) -> Time {
   var now = started_at
   while sweep.state is :running {
     now = max(now, sweep.due()) + lag
-    report: Report? = if sweep.pending is some(pending) {
-      pending.finish(sweep.tunnel, now)
-    } else {
-      none
-    }
-
-    sweep.advance(now, report)
+    sweep.advance(now, finish_pending(sweep, now))
   }
 
   now

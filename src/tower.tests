@@ -1,4 +1,4 @@
-fn tap_named(wanted: Str) -> Tap { find_tap(wanted) else panic("no such tap") }
+import ./helpers { tap_named }
 
 fn neighbor_names(wanted: Str) -> List<Text> { neighbors(tap_named(wanted)).map(tap => name(tap)) }
 
