@@ -90,44 +90,49 @@ test "a rating leaves the settling alone once a move has ended" {
 
 type Request = move(Setting) | rate(Rating)
 
-// Drawn ratings seldom come during a fast turn, so this begins with one.
-test "no run of requests and ratings puts more than the rating on the model" (
-  requests: List<(Request, u8)>,
-) {
-  var motion = settled_on(200, 900).redirected(later, Setting { speed: 200, angle: 2700 })
-  var rating = 30, now = later
-  for (request, ticks) in requests.first_items(8) {
-    {
-      match request {
-        :move(target) => motion = motion.redirected(now, target)
-        :rate(wanted) => {
+// Makes each request in turn, with a pause in milliseconds after it. This goes by the pattern's own
+// force, and not by the table of limits that the claims use.
+fn expect_no_overload(start: Motion, requests: [(Request, Int)]) {
+  var motion = start, rating = 30, now: Time = start.started_at
+  for (request, pause_ms) in requests {
+    match request {
+      :move(target) => if target.speed <= speed_limit(rating, target.angle) {
+        motion = motion.redirected(now, target)
+      } else {
+        expect motion.redirected(now, target) fails Overload { .. }
+      }
+      :rate(wanted) => {
+        {
           motion = motion.rerated(now, wanted)
           rating = wanted
-        }
+        } catch _ {}  // A refusal leaves the move and the rating as they were.
       }
-    } catch _ {}  // A refusal leaves the move and the rating as they were.
+    }
 
-    for time in now..now + 50_000 by 500 {
+    // Each move is watched to its end, even if the next request comes sooner.
+    for time in now..now + max(pause_ms, 50_000) by 500 {
       actual = motion.at(time)
       expect pattern.true_loads(actual.speed, actual.angle).force_newtons() <= F64(rating)
     }
 
-    now += 100 * Int(ticks)
+    now += pause_ms
   }
 }
 
-// This goes by the pattern's own force, and not by the table of limits that the claims use.
-test "no run of requests puts more than 30 N on the model" (requests: List<(Setting, u16)>) {
-  var motion = Motion.at_rest(), now = 0
-  for (target, pause_ms) in requests.first_items(5) {
-    if target.speed <= speed_limit(30, target.angle) { motion = motion.redirected(now, target) }
-    for time in now..now + pause_ms by 500 {
-      actual = motion.at(time)
-      expect pattern.true_loads(actual.speed, actual.angle).force_newtons() <= 30.0
-    }
+test "no run of requests puts more than the rating on the model" (
+  moves: List<(Setting, u16)>,
+  requests: List<(Request, u8)>,
+) {
+  expect_no_overload(
+    Motion.at_rest(),
+    moves.first_items(5).map(((target, pause_ms)) => (Request.move(target), Int(pause_ms))),
+  )
 
-    now += pause_ms
-  }
+  // Drawn ratings seldom come during a fast turn, so this run begins with one.
+  expect_no_overload(
+    settled_on(200, 900).redirected(later, Setting { speed: 200, angle: 2700 }),
+    requests.first_items(8).map(((request, ticks)) => (request, 100 * Int(ticks))),
+  )
 }
 
 // This watches the fan from outside, across moves, and ignores what a Motion remembers.

@@ -172,25 +172,22 @@ fn expect_plain_report(state: Tunnel, blocks: [Tap], seconds: Seconds) {
 }
 
 // This goes by what the scanner finds, and not by `true_loads`, which the limits come from.
-test "a recording at the speed limit finds 30 N at most, give or take its gusts" {
-  angle = each(0..36) * 100
-  limit = strength.speed_limit(30, angle)
-  force = record(running_at(limit, angle), 0, 10).loads.force_newtons()
-  expect force < 30.1
-  if limit < units.top_speed { expect force > 29.6 }
-}
-
-test "a recording at another rating's limit finds that force, give or take its gusts" {
-  (rating, angle) = (each(1, 15, 40, 60), each(0..12) * 100)
+test "a recording at a rating's limit finds that force, give or take its gusts" {
+  (rating, angles, least, most) = each(
+    (1, 12, 0.95, 1.005),  // At 1 N, a step of 0.1 m/s is 5% of the force.
+    (15, 12, 14.25, 15.075),
+    (30, 36, 29.6, 30.1),
+    (40, 12, 38.0, 40.2),
+    (60, 12, 57.0, 60.3),
+  )
+  angle = each(0..angles) * 100
   limit = strength.speed_limit(rating, angle)
   var state = running_at(0, angle)
   state.set_rating(0, rating)
   state.set_speed(0, limit)
-  share = record(state, 0, 10).loads.force_newtons() / F64(rating)
-  expect share < 1.005
-
-  // At 1 N, a step of 0.1 m/s is 5% of the force.
-  if limit < units.top_speed { expect share > 0.95 }
+  force = record(state, 0, 10).loads.force_newtons()
+  expect force < most
+  if limit < units.top_speed { expect force > least }
 }
 
 // Drawn taps seldom surround one, so each of `patches` is blocked along with its neighbors.
