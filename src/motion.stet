@@ -65,6 +65,11 @@ pub spec fn is_safe(rating: Rating, setting: Setting) -> Bool {
   setting.speed <= speed_limit(rating, setting.angle)
 }
 
+// The check that runs. The claims go by `is_safe`, so a slip here can't change what they say.
+pub fn Setting.overload(self, rating: Rating) -> Overload? {
+  if @speed > speed_limit(rating, @angle) { Overload { setting: self, rating } } else { none }
+}
+
 spec fn is_safe_to_turn(rating: Rating, from: FineAngle, to: FineAngle, speed: FineSpeed) -> Bool {
   every ms in 0..=fine_turn(from, to).abs() { speed <= fine_limit(rating, turned(from, to, ms)) }
 }
@@ -148,9 +153,7 @@ pub fn Motion.redirected(self, now: Time, target: Setting) -> Motion fails Overl
     if target == @target { result == self } else { result.takes_over(self, now) }
   }
 
-  if target.speed > speed_limit(@rating, target.angle) {
-    fail Overload { setting: target, rating: @rating }
-  }
+  if target.overload(@rating) is some(overload) { fail overload }
 
   // Asking for the same again doesn't start the settling over.
   if target == @target { return self }
@@ -176,7 +179,7 @@ pub fn Motion.rerated(self, now: Time, rating: Rating) -> Motion fails Overload 
   claim if succeeds and now >= @settled_at() - 3000 { result.settled_at() == @settled_at() }
 
   for setting in [@target, @at(now)] {
-    if setting.speed > speed_limit(rating, setting.angle) { fail Overload { setting, rating } }
+    if setting.overload(rating) is some(overload) { fail overload }
   }
 
   from = @position_at(now)

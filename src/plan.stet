@@ -1,5 +1,5 @@
 // What a sweep was asked to record.
-import ./motion { Setting, is_safe }
+import ./motion { Overload, Setting, is_safe }
 import ./recording { Seconds }
 import ./strength { Rating }
 import ./units { Angle, Speed, full_turn }
@@ -41,17 +41,16 @@ pub fn Plan.setting(self, index: Int) -> Setting {
   Setting { speed: @speed, angle: (@from + index * @step) % full_turn }
 }
 
-pub fn Plan.first_overload(self, rating: Rating) -> Setting? {
+pub fn Plan.first_overload(self, rating: Rating) -> Overload? {
   claim (result is none) == @is_safe_before(rating, @directions)
-  claim if result is some(setting) {
-    not is_safe(rating, setting) and any index in 0..@directions {
+  claim if result is some(Overload { setting, rating: named }) {
+    named == rating and not is_safe(rating, setting) and any index in 0..@directions {
       @setting(index) == setting and @is_safe_before(rating, index)
     }
   }
 
   for index in 0..@directions {
-    setting = @setting(index)
-    if setting.speed > strength.speed_limit(rating, setting.angle) { return setting }
+    if @setting(index).overload(rating) is some(overload) { return overload }
   }
 
   none

@@ -45,7 +45,7 @@ test "the directions are those that a walk around the compass finds" (
 }
 
 fn overloaded_angle(speed: Speed, from: Angle, to: Angle, step: Angle) -> Angle? {
-  plan_of(speed, from, to, step, 5).first_overload(30)?.angle
+  plan_of(speed, from, to, step, 5).first_overload(30)?.setting.angle
 }
 
 test "only a plan's own directions can overload it, and the first of them is named" {

@@ -1,5 +1,5 @@
 // One sweep of the compass, a step at a time. Each step is given the time, and none waits.
-import ./motion { Overload, Setting, is_safe }
+import ./motion { Setting, is_safe }
 import ./plan { Plan }
 import ./recording { Recording, Report, Seconds }
 import ./tower { tap_count }
@@ -57,11 +57,7 @@ pub fn Sweep.start(number: Int, plan: Plan, take state: Tunnel, now: Time) -> Sw
       and result.tunnel.has_only_moved(old state, now)
   }
 
-  rating = state.rating()
-  if plan.first_overload(rating) is some(setting) {
-    fail Refusal.overload(Overload { setting, rating })
-  }
-
+  if plan.first_overload(state.rating()) is some(overload) { fail Refusal.overload(overload) }
   if recording.first_isolated_tap(state.blocked) is some(tap) { fail Refusal.isolated_tap(tap) }
   state.set_speed(now, 0)
   Sweep { number, plan, tunnel: state }

@@ -1,6 +1,7 @@
 // These take each step at an exact millisecond, which a scene can't.
 import ./helpers { finish_pending, plan_of }
 import ./model { Model }
+import ./motion { Overload }
 import ./reply
 import ./strength { Rating }
 import ./units { Angle, Speed }
