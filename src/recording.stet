@@ -37,10 +37,11 @@ pub fn schedule(state: Tunnel, now: Time, seconds: Seconds) -> Recording fails R
 
   claim if succeeds { result.tunnel == state }
 
-  zero = state.zero else fail Refusal.not_zeroed
+  (some(zero), some(expires_at)) =
+    (state.zero, state.zero_expires_at()) else fail Refusal.not_zeroed
   starts_at = max(now, state.motion.settled_at())
   ends_at = starts_at + seconds * 1000
-  if ends_at > zero.taken_at + tunnel.zero_lifetime_ms { fail Refusal.zero_expired }
+  if ends_at > expires_at { fail Refusal.zero_expired }
   if first_isolated_tap(state.blocked) is some(tap) { fail Refusal.isolated_tap(tap) }
   Recording { tunnel: state, zero, starts_at, ends_at }
 }
