@@ -19,7 +19,7 @@ pub type Recording {
 }
   claim @tunnel.motion.settled_at() <= @starts_at < @ends_at
   claim @tunnel.zero == @zero and @ends_at <= @zero.taken_at + tunnel.zero_lifetime_ms
-  claim every tap in 0..tap_count { not is_cut_off(@tunnel.blocked, tap) }
+  claim every tap in 0..tap_count { not is_isolated(@tunnel.blocked, tap) }
 
 // The lowest pressure in any one sample.
 pub data Peak { tap: Tap, pressure: Pressure }
@@ -30,7 +30,7 @@ pub fn schedule(state: Tunnel, now: Time, seconds: Seconds) -> Recording fails R
   spec start = max(now, state.motion.settled_at())
   spec zero_lasts = state.zero is some(zero) and start + seconds * 1000 <= zero.taken_at + 600_000
   claim succeeds
-    == (zero_lasts and every tap in 0..tap_count { not is_cut_off(state.blocked, tap) })
+    == (zero_lasts and every tap in 0..tap_count { not is_isolated(state.blocked, tap) })
   claim if succeeds {
     result.starts_at == start and result.ends_at == start + seconds * 1000
   }
@@ -48,8 +48,8 @@ pub fn schedule(state: Tunnel, now: Time, seconds: Seconds) -> Recording fails R
 
 // A blocked tap that couldn't be filled in, since its neighbors are all blocked too.
 pub fn first_isolated_tap(blocked: [Bool; tap_count]) -> Tap? {
-  claim if result is some(tap) { is_cut_off(blocked, tap) }
-  claim every tap in 0..(result else tap_count) { not is_cut_off(blocked, tap) }
+  claim if result is some(tap) { is_isolated(blocked, tap) }
+  claim every tap in 0..(result else tap_count) { not is_isolated(blocked, tap) }
 
   for tap in 0..tap_count {
     if blocked[tap] and tower.neighbors(tap).all(other => blocked[other]) { return tap }
@@ -141,7 +141,7 @@ fn Recording.scan(self) -> (Measured, Peak?) {
   (measured, peak)
 }
 
-pub spec fn is_cut_off(blocked: [Bool; tap_count], tap: Tap) -> Bool {
+pub spec fn is_isolated(blocked: [Bool; tap_count], tap: Tap) -> Bool {
   blocked[tap] and every other in 0..tap_count {
     if tower.are_neighbors(tap, other) { blocked[other] }
   }

@@ -11,7 +11,9 @@ pub data Filled { pressures: [Pressure; tap_count], substituted: List<Tap> }
 pub data IsolatedTap { tap: Tap }
 
 pub fn fill_in(measured: Measured) -> Filled fails IsolatedTap {
-  claim fails == any tap in 0..tap_count { measured[tap] is none and is_isolated(measured, tap) }
+  claim fails == any tap in 0..tap_count {
+    measured[tap] is none and has_no_measured_neighbor(measured, tap)
+  }
 
   // Exactly the blocked taps are named.
   claim if succeeds {
@@ -40,7 +42,7 @@ pub fn fill_in(measured: Measured) -> Filled fails IsolatedTap {
 
 // The mean of the neighbors that were measured, rounded toward zero.
 fn estimate(measured: Measured, tap: Tap) -> Pressure? {
-  claim (result is none) == is_isolated(measured, tap)
+  claim (result is none) == has_no_measured_neighbor(measured, tap)
 
   claim if result is some(mean) {
     mean == neighbor_total(measured, tap, tap_count) / neighbor_count(measured, tap, tap_count)
@@ -97,7 +99,7 @@ fn estimate(measured: Measured, tap: Tap) -> Pressure? {
   if count == 0 { none } else { total / count }
 }
 
-spec fn is_isolated(measured: Measured, tap: Tap) -> Bool {
+spec fn has_no_measured_neighbor(measured: Measured, tap: Tap) -> Bool {
   every other in 0..tap_count {
     if are_neighbors(tap, other) { measured[other] is none }
   }

@@ -42,7 +42,7 @@ pub type Sweep {
   }
 
 spec fn has_isolated_tap(state: Tunnel) -> Bool {
-  any tap in 0..tap_count { recording.is_cut_off(state.blocked, tap) }
+  any tap in 0..tap_count { recording.is_isolated(state.blocked, tap) }
 }
 
 pub fn Sweep.start(number: Int, plan: Plan, take state: Tunnel, now: Time) -> Sweep fails Refusal {
