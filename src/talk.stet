@@ -70,7 +70,7 @@ pub fn handle_connection(edit connection: Connection, clock: TunnelClock) {
   }
 }
 
-fn enroll(clock: TunnelClock) -> Script { change(clock, none, (state, _, _) => state.connect()) }
+fn enroll(clock: TunnelClock) -> Script { change(clock, none, (lab, _, _) => lab.connect()) }
 
 fn script_of(socket: net.ConnId) -> Script {
   Lobby.remove(socket) else panic("every connection comes through `accept`")
@@ -127,35 +127,35 @@ fn run(edit connection: Connection, clock: TunnelClock, script: Script, request:
 
   match request {
     :describe_tap(tap) => reply.tap_description(tap)
-    :show_limit(angle) => shared_state.read(Shared, state => reply.limit(state.tunnel, angle))
-    :show_rating => shared_state.read(Shared, state => reply.rating(state.tunnel))
-    :set_rating(rating) => change(clock, script, (state, sender, now) => {
-      state.set_rating(sender else panic("a command has a sender"), now, rating)
-      reply.rating(state.tunnel)
+    :show_limit(angle) => shared_state.read(Shared, lab => reply.limit(lab.tunnel, angle))
+    :show_rating => shared_state.read(Shared, lab => reply.rating(lab.tunnel))
+    :set_rating(rating) => change(clock, script, (lab, sender, now) => {
+      lab.set_rating(sender else panic("a command has a sender"), now, rating)
+      reply.rating(lab.tunnel)
     })
-    :status => shared_state.read(Shared, state => reply.status(state.tunnel, clock.now()))
+    :status => shared_state.read(Shared, lab => reply.status(lab.tunnel, clock.now()))
     :set_speed(speed) => {
       if speed == 0 { admit_new_connections() }
-      change(clock, script, (state, sender, now) => {
-        state.set_speed(sender else panic("a command has a sender"), now, speed)
-        reply.accepted(state.tunnel, now)
+      change(clock, script, (lab, sender, now) => {
+        lab.set_speed(sender else panic("a command has a sender"), now, speed)
+        reply.accepted(lab.tunnel, now)
       })
     }
-    :set_angle(angle) => change(clock, script, (state, sender, now) => {
-      state.set_angle(sender else panic("a command has a sender"), now, angle)
-      reply.accepted(state.tunnel, now)
+    :set_angle(angle) => change(clock, script, (lab, sender, now) => {
+      lab.set_angle(sender else panic("a command has a sender"), now, angle)
+      reply.accepted(lab.tunnel, now)
     })
-    :zero => change(clock, script, (state, _, now) => {
-      state.tunnel.take_zero(now)
-      reply.zeroed(state.tunnel, now)
+    :zero => change(clock, script, (lab, _, now) => {
+      lab.tunnel.take_zero(now)
+      reply.zeroed(lab.tunnel, now)
     })
     :record(seconds) => reply.recorded(record(edit connection, clock, seconds))
-    :set_blocked(tap, is_blocked) => change(clock, script, (state, _, _) => {
-      state.tunnel.set_blocked(tap, is_blocked)
-      reply.blocked(state.tunnel)
+    :set_blocked(tap, is_blocked) => change(clock, script, (lab, _, _) => {
+      lab.tunnel.set_blocked(tap, is_blocked)
+      reply.blocked(lab.tunnel)
     })
     :wait => reply.settled(
-      wait_for(edit connection, clock, state => state.motion.settled_at()).motion.target
+      wait_for(edit connection, clock, tunnel => tunnel.motion.settled_at()).motion.target
     )
     :sweep(plan) => reply.summary(run_sweep(edit connection, clock, script, plan))
     :show_summary(number) => reply.summary(kept_sweep(number))
@@ -183,27 +183,26 @@ fn admit_new_connections() {
   })
 }
 
-fn connection_count() -> Int { shared_state.read(Shared, state => state.connections) }
+fn connection_count() -> Int { shared_state.read(Shared, lab => lab.connections) }
 
 fn record(edit connection: Connection, clock: TunnelClock, seconds: Seconds) -> Report {
   // It starts no earlier than it was asked for.
   claim before recording.schedule(_, time, _) { TunnelClock.now returned time }
 
   // It's judged by the tunnel as it was when the wait ended, and by the clock.
-  claim before recording.Recording.finish(_, state, time) {
-    last wait_for returned state and last TunnelClock.now returned time
+  claim before recording.Recording.finish(_, tunnel, time) {
+    last wait_for returned tunnel and last TunnelClock.now returned time
   }
 
-  pending =
-    shared_state.read(Shared, state => recording.schedule(state.tunnel, clock.now(), seconds))
-  at_end = wait_for(edit connection, clock, state => pending.due(state))
+  pending = shared_state.read(Shared, lab => recording.schedule(lab.tunnel, clock.now(), seconds))
+  at_end = wait_for(edit connection, clock, tunnel => pending.due(tunnel))
   work_out(pending, at_end, clock.now())
 }
 
 // A long recording has millions of samples, and mustn't hold up a script that's stopping the fan.
 // With no deadline, there's no result only if a shutdown has canceled this task.
-fn work_out(pending: Recording, state: Tunnel, now: Time) -> Report {
-  cores.compute(() => pending.finish(state, now)) else fail listener.EndReason.draining
+fn work_out(pending: Recording, tunnel: Tunnel, now: Time) -> Report {
+  cores.compute(() => pending.finish(tunnel, now)) else fail listener.EndReason.draining
 }
 
 // Once a sweep has started, nothing here touches the connection. So a script that leaves, or stops
@@ -226,12 +225,12 @@ fn run_sweep(
   claim if succeeds { result.state is :done }
 
   wire.flush(edit connection)
-  number = change(clock, script, (state, sender, now) => {
-    state.start_sweep(sender else panic("a command has a sender"), now, plan)
+  number = change(clock, script, (lab, sender, now) => {
+    lab.start_sweep(sender else panic("a command has a sender"), now, plan)
   })
 
   loop {
-    latest = shared_state.read(Shared, state => state.follow_sweep(script, number))
+    latest = shared_state.read(Shared, lab => lab.follow_sweep(script, number))
     if latest.state is :done { return latest }
 
     // The report is worked out while the recording runs, so that the time this takes uses up none
@@ -243,8 +242,8 @@ fn run_sweep(
     }
 
     wait_for_step(clock, number, latest.due())
-    change(clock, script, (state, sender, now) => {
-      state.advance_sweep(sender else panic("a command has a sender"), now, report)
+    change(clock, script, (lab, sender, now) => {
+      lab.advance_sweep(sender else panic("a command has a sender"), now, report)
     })
   }
 }
@@ -259,7 +258,7 @@ fn wait_for_step(clock: TunnelClock, number: Int, due: Time) {
     // A shutdown doesn't end this wait, so it's kept short.
     has_ended = sweep_ended.wait_until(
       min(left, 500ms),
-      () => shared_state.read(Shared, state => state.running_sweep() != number),
+      () => shared_state.read(Shared, lab => lab.running_sweep() != number),
     )
     if has_ended { return }
   }
@@ -267,7 +266,7 @@ fn wait_for_step(clock: TunnelClock, number: Int, due: Time) {
 
 // With no number, it's the latest.
 fn kept_sweep(number: Int?) -> Frozen<Sweep> {
-  shared_state.read(Shared, state => state.find_sweep(number else state.sweep_count()))
+  shared_state.read(Shared, lab => lab.find_sweep(number else lab.sweep_count()))
     else fail Refusal.no_result
 }
 
@@ -281,14 +280,14 @@ fn change<R: Owned, E>(
   // The change is judged at the time that the clock gave.
   claim before must_be_allowed(_, _, _, time) { TunnelClock.now returned time }
 
-  shared_state.change(Shared, (state, tx) => {
+  shared_state.change(Shared, (lab, tx) => {
     now = clock.now()
-    before = state
-    answer = apply(edit state, sender, now)
-    state.end_disturbed_sweep()
-    must_be_allowed(before, state, sender, now)
-    if state.tunnel != before.tunnel { tx.wake_all(tunnel_changed) }
-    if state.running_sweep() != before.running_sweep() { tx.wake_all(sweep_ended) }
+    before = lab
+    answer = apply(edit lab, sender, now)
+    lab.end_disturbed_sweep()
+    must_be_allowed(before, lab, sender, now)
+    if lab.tunnel != before.tunnel { tx.wake_all(tunnel_changed) }
+    if lab.running_sweep() != before.running_sweep() { tx.wake_all(sweep_ended) }
     answer
   })
 }
@@ -312,10 +311,10 @@ fn wait_for(
 
   wire.flush(edit connection)
   loop {
-    state = current_tunnel()
-    time = due(state)
+    tunnel = current_tunnel()
+    time = due(tunnel)
     left = clock.until(time)
-    if left <= 0s { return state }
+    if left <= 0s { return tunnel }
     if listener.is_draining() { fail listener.EndReason.draining }
 
     // A shutdown doesn't end these waits, so they're kept short. The connection's own takes in more
@@ -327,10 +326,10 @@ fn wait_for(
 }
 
 fn now_due(due: pure fn(Tunnel) -> Time) -> Time {
-  shared_state.read(Shared, state => due(state.tunnel))
+  shared_state.read(Shared, lab => due(lab.tunnel))
 }
 
-fn current_tunnel() -> Tunnel { shared_state.read(Shared, state => state.tunnel) }
+fn current_tunnel() -> Tunnel { shared_state.read(Shared, lab => lab.tunnel) }
 
 // The listener calls this whenever a connection ends, unless handle_connection returned normally.
 pub fn send_goodbye(socket: net.Conn, reason: listener.EndReason) {
