@@ -13,8 +13,8 @@ import ./tower
 import ./tunnel { Tunnel }
 import ./tunnel_clock { TimeScale, TunnelClock }
 
-// Every command changes the tunnel through the one function that holds it to `Lab.may_become`.
-claim never uses shared_state.change except [talk.change]
+// The lab is only changed through the two functions that hold it to `Lab.may_become`.
+claim never uses shared_state.change except [talk.change, talk.enroll]
 
 data Options is cli.Cli {
   listen: net.Address,        // where scripts connect

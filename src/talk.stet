@@ -70,8 +70,6 @@ pub fn handle_connection(edit connection: Connection, clock: TunnelClock) {
   }
 }
 
-fn enroll(clock: TunnelClock) -> Script { change(clock, none, (lab, _, _) => lab.connect()) }
-
 fn script_of(socket: net.ConnId) -> Script {
   Lobby.remove(socket) else panic("every connection comes through `accept`")
 }
@@ -130,19 +128,19 @@ fn run(edit connection: Connection, clock: TunnelClock, script: Script, request:
     :show_limit(angle) => shared_state.read(Shared, lab => reply.limit(lab.tunnel, angle))
     :show_rating => shared_state.read(Shared, lab => reply.rating(lab.tunnel))
     :set_rating(rating) => change(clock, script, (lab, sender, now) => {
-      lab.set_rating(sender else panic("a command has a sender"), now, rating)
+      lab.set_rating(sender, now, rating)
       reply.rating(lab.tunnel)
     })
     :status => shared_state.read(Shared, lab => reply.status(lab.tunnel, clock.now()))
     :set_speed(speed) => {
       if speed == 0 { admit_new_connections() }
       change(clock, script, (lab, sender, now) => {
-        lab.set_speed(sender else panic("a command has a sender"), now, speed)
+        lab.set_speed(sender, now, speed)
         reply.accepted(lab.tunnel, now)
       })
     }
     :set_angle(angle) => change(clock, script, (lab, sender, now) => {
-      lab.set_angle(sender else panic("a command has a sender"), now, angle)
+      lab.set_angle(sender, now, angle)
       reply.accepted(lab.tunnel, now)
     })
     :zero => change(clock, script, (lab, _, now) => {
@@ -225,9 +223,7 @@ fn run_sweep(
   claim if succeeds { result.state is :done }
 
   wire.flush(edit connection)
-  number = change(clock, script, (lab, sender, now) => {
-    lab.start_sweep(sender else panic("a command has a sender"), now, plan)
-  })
+  number = change(clock, script, (lab, sender, now) => { lab.start_sweep(sender, now, plan) })
 
   loop {
     latest = shared_state.read(Shared, lab => lab.follow_sweep(script, number))
@@ -242,9 +238,7 @@ fn run_sweep(
     }
 
     wait_for_step(clock, number, latest.due())
-    change(clock, script, (lab, sender, now) => {
-      lab.advance_sweep(sender else panic("a command has a sender"), now, report)
-    })
+    change(clock, script, (lab, sender, now) => { lab.advance_sweep(sender, now, report) })
   }
 }
 
@@ -274,8 +268,8 @@ fn kept_sweep(number: Int?) -> Frozen<Sweep> {
 // `apply` is handed the sender, since the proof can't tie a value that it captures to this one.
 fn change<R: Owned, E>(
   clock: TunnelClock,
-  sender: Script?,
-  apply: pure fn(edit Lab, Script?, Time) -> R fails E,
+  sender: Script,
+  apply: pure fn(edit Lab, Script, Time) -> R fails E,
 ) -> R {
   // The change is judged at the time that the clock gave.
   claim before must_be_allowed(_, _, _, time) { TunnelClock.now returned time }
@@ -292,7 +286,21 @@ fn change<R: Owned, E>(
   })
 }
 
-// Every command has to prove this, so it does nothing at run time.
+// Gives a new connection its number. It's the only change that no script sends, and it wakes
+// nobody.
+fn enroll(clock: TunnelClock) -> Script {
+  claim before must_be_allowed(_, _, _, time) { TunnelClock.now returned time }
+
+  shared_state.change(Shared, (lab, _) => {
+    before = lab
+    script = lab.connect()
+    lab.end_disturbed_sweep()
+    must_be_allowed(before, lab, none, clock.now())
+    script
+  })
+}
+
+// Every change has to prove this, so it does nothing at run time.
 fn must_be_allowed(before: Lab, after: Lab, sender: Script?, now: Time) {
   proved require before.may_become(after, sender, now)
 }
