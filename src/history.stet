@@ -10,7 +10,7 @@ import ./units { Time, turn_between }
 // The lab as a change left it, and whose command that was.
 pub data Entry { since: Time, sender: Script?, lab: Lab }
 
-// `main` starts with a fresh lab, and `talk.change` proves `may_become` of each change.
+// `main` starts with a fresh lab, and shared_lab.stet proves `may_become` of each change.
 // That the clock never goes back is assumed.
 pub spec fn is_run(run: [Entry]) -> Bool {
   run.size > 0 and run[0].since == 0 and run[0].lab.is_fresh() and every at in 1..run.size {

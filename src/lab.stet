@@ -238,7 +238,7 @@ pub fn Lab.advance_sweep(edit self, script: Script, now: Time, report: Report?) 
   @latest_sweep = Frozen.of(next)
 }
 
-// `talk.change` calls this in every change, so the first command to disturb a sweep ends it.
+// shared_lab.stet calls this in every change, so the first command to disturb a sweep ends it.
 pub fn Lab.end_disturbed_sweep(edit self) {
   claim if (old self).is_undisturbed() {
     identical(self, old self)

@@ -8,13 +8,14 @@ import sockets { Sockets }
 import server/listener
 import ./lab { Lab }
 import ./lobby { Arrivals, Lobby }
-import ./talk { Shared }
+import ./shared_lab { Shared }
+import ./talk
 import ./tower
 import ./tunnel { Tunnel }
 import ./tunnel_clock { TimeScale, TunnelClock }
 
 // The lab is only changed through the two functions that hold it to `Lab.may_become`.
-claim never uses shared_state.change except [talk.change, talk.enroll]
+claim never uses shared_state.change except [shared_lab.change, shared_lab.enroll]
 
 data Options is cli.Cli {
   listen: net.Address,        // where scripts connect

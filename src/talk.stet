@@ -1,7 +1,7 @@
 // Handles one connection: it reads each line, runs the command, and sends the reply.
 import cores
 import net
-import shared_state { SharedState }
+import shared_state
 import tasks
 import server/listener { Connection }
 import ./command { Command }
@@ -10,16 +10,14 @@ import ./lobby { Lobby }
 import ./plan { Plan }
 import ./recording { Recording, Report, Seconds }
 import ./reply
+import ./shared_lab {
+  Shared, change, connection_count, current_tunnel, enroll, kept_sweep, sweep_ended, tunnel_changed,
+}
 import ./sweep { Sweep }
 import ./tunnel { Refusal, Tunnel }
 import ./tunnel_clock { TunnelClock }
 import ./units { Time }
 import ./wire { Reader, max_line_size }
-
-pub shared port Shared = SharedState<Lab>
-
-const tunnel_changed = tasks.Notify.new()
-const sweep_ended = tasks.Notify.new()
 
 pub const options: listener.Options = listener.Options {
   idle_timeout: forever,  // A connection may be kept open just for an emergency stop.
@@ -89,7 +87,7 @@ fn run(edit connection: Connection, clock: TunnelClock, script: Script, request:
 
   // It's made in this script's name, and a speed, an angle or a rating goes by the rule about
   // stops.
-  claim before must_be_allowed(_, _, sender, _) { sender == script }
+  claim before shared_lab.must_be_allowed(_, _, sender, _) { sender == script }
   claim before Lab.set_speed(_, sender, _, speed) {
     sender == script and request == :set_speed(speed)
   }
@@ -181,8 +179,6 @@ fn admit_new_connections() {
   })
 }
 
-fn connection_count() -> Int { shared_state.read(Shared, lab => lab.connections) }
-
 fn record(edit connection: Connection, clock: TunnelClock, seconds: Seconds) -> Report {
   // It starts no earlier than it was asked for.
   claim before recording.schedule(_, time, _) { TunnelClock.now returned time }
@@ -258,53 +254,6 @@ fn wait_for_step(clock: TunnelClock, number: Int, due: Time) {
   }
 }
 
-// With no number, it's the latest.
-fn kept_sweep(number: Int?) -> Frozen<Sweep> {
-  shared_state.read(Shared, lab => lab.find_sweep(number else lab.sweep_count()))
-    else fail Refusal.no_result
-}
-
-// The clock is read inside the change, so that changes happen in the order of their times.
-// `apply` is handed the sender, since the proof can't tie a value that it captures to this one.
-fn change<R: Owned, E>(
-  clock: TunnelClock,
-  sender: Script,
-  apply: pure fn(edit Lab, Script, Time) -> R fails E,
-) -> R {
-  // The change is judged at the time that the clock gave.
-  claim before must_be_allowed(_, _, _, time) { TunnelClock.now returned time }
-
-  shared_state.change(Shared, (lab, tx) => {
-    now = clock.now()
-    before = lab
-    answer = apply(edit lab, sender, now)
-    lab.end_disturbed_sweep()
-    must_be_allowed(before, lab, sender, now)
-    if lab.tunnel != before.tunnel { tx.wake_all(tunnel_changed) }
-    if lab.running_sweep() != before.running_sweep() { tx.wake_all(sweep_ended) }
-    answer
-  })
-}
-
-// Gives a new connection its number. It's the only change that no script sends, and it wakes
-// nobody.
-fn enroll(clock: TunnelClock) -> Script {
-  claim before must_be_allowed(_, _, _, time) { TunnelClock.now returned time }
-
-  shared_state.change(Shared, (lab, _) => {
-    before = lab
-    script = lab.connect()
-    lab.end_disturbed_sweep()
-    must_be_allowed(before, lab, none, clock.now())
-    script
-  })
-}
-
-// Every change has to prove this, so it does nothing at run time.
-fn must_be_allowed(before: Lab, after: Lab, sender: Script?, now: Time) {
-  proved require before.may_become(after, sender, now)
-}
-
 // Waits until the time that `due` gives, which may move as the tunnel changes. Returns the tunnel
 // as it was then.
 fn wait_for(
@@ -336,8 +285,6 @@ fn wait_for(
 fn now_due(due: pure fn(Tunnel) -> Time) -> Time {
   shared_state.read(Shared, lab => due(lab.tunnel))
 }
-
-fn current_tunnel() -> Tunnel { shared_state.read(Shared, lab => lab.tunnel) }
 
 // The listener calls this whenever a connection ends, unless handle_connection returned normally.
 pub fn send_goodbye(socket: net.Conn, reason: listener.EndReason) {
