@@ -5,6 +5,7 @@ import net
 import serving
 import shared_state
 import sockets { Sockets }
+import tasks
 import server/listener
 import ./lab { Lab }
 import ./lobby { Arrivals, Lobby }
@@ -23,6 +24,13 @@ data Options is cli.Cli {
   time_scale: TimeScale = 1,  // how many times faster than real time the tunnel runs
 }
 
+const listener_options: listener.Options = listener.Options {
+  idle_timeout: forever,  // A connection may be kept open just for an emergency stop.
+  shutdown_timeout: 4s,
+  limits: tasks.Limits { cpu: :per_slice(10s), memory: 1 << 20 },
+  queues_new_callers: false,  // A stop couldn't bar a connection that was being held in line.
+}
+
 // The exit code is 2 for a bad option, and 1 for any other failure.
 fn main() {
   Options { listen: address, seed, time_scale } = cli.read<Options>("wind-tunnel")
@@ -35,8 +43,8 @@ fn main() {
   with Shared = shared_state.new(Lab(new_tunnel(seed))), Lobby = Arrivals() {
     listener.serve_on(
       socket,
-      talk.options,
-      () => talk.accept(socket, clock),
+      listener_options,
+      () => lobby.accept(socket, clock),
       connection => talk.handle_connection(edit connection, clock),
       talk.send_goodbye,
     )

@@ -6,47 +6,31 @@ import tasks
 import server/listener { Connection }
 import ./command { Command }
 import ./lab { Lab, Script }
-import ./lobby { Lobby }
+import ./lobby
 import ./plan { Plan }
 import ./recording { Recording, Report, Seconds }
 import ./reply
-import ./shared_lab {
-  Shared, change, connection_count, current_tunnel, enroll, kept_sweep, sweep_ended, tunnel_changed,
-}
+import ./shared_lab { Shared, change, current_tunnel, kept_sweep, sweep_ended, tunnel_changed }
 import ./sweep { Sweep }
 import ./tunnel { Refusal, Tunnel }
 import ./tunnel_clock { TunnelClock }
 import ./units { Time }
 import ./wire { Reader, max_line_size }
 
-pub const options: listener.Options = listener.Options {
-  idle_timeout: forever,  // A connection may be kept open just for an emergency stop.
-  shutdown_timeout: 4s,
-  limits: tasks.Limits { cpu: :per_slice(10s), memory: 1 << 20 },
-  queues_new_callers: false,  // A stop couldn't bar a connection that was being held in line.
-}
-
-// A connection gets its number as it leaves the system's queue, so that a stop bars it however long
-// the listener then takes to find room for it.
-pub fn accept(socket: net.Conn, clock: TunnelClock) -> Net.accept {
-  Lobby.set_accepting(true)
-  accepted = Net.accept(socket)
-  Lobby.set_accepting(false)
-  if accepted is :ok(client) { Lobby.add(client.id(), enroll(clock)) }
-  accepted
-}
-
 pub fn handle_connection(edit connection: Connection, clock: TunnelClock) {
   // It collects its one number before anything is read, so no command can shake off a bar.
-  claim never uses enroll
-  claim before script_of(_) { not script_of returned _ and not Reader.next_line called }
-  claim before run(_, _, sender, _) { script_of returned sender }
+  claim never uses shared_lab.enroll
+  claim before lobby.script_of(_) {
+    not lobby.script_of returned _ and not Reader.next_line called
+  }
+
+  claim before run(_, _, sender, _) { lobby.script_of returned sender }
 
   // Only an unknown command or a shutdown can end it between one line and the read of the next.
   claim if succeeds { command.parse failed :unknown_command }
   claim if fails { fails :draining or Reader.next_line failed _ }
 
-  script = script_of(connection.socket)
+  script = lobby.script_of(connection.socket)
   var reader = Reader()
   loop {
     line = reader.next_line(edit connection)
@@ -66,10 +50,6 @@ pub fn handle_connection(edit connection: Connection, clock: TunnelClock) {
 
     wire.send_line(edit connection, answer)
   }
-}
-
-fn script_of(socket: net.ConnId) -> Script {
-  Lobby.remove(socket) else panic("every connection comes through `accept`")
 }
 
 fn run(edit connection: Connection, clock: TunnelClock, script: Script, request: Command) -> Text {
@@ -131,7 +111,7 @@ fn run(edit connection: Connection, clock: TunnelClock, script: Script, request:
     })
     :status => shared_state.read(Shared, lab => reply.status(lab.tunnel, clock.now()))
     :set_speed(speed) => {
-      if speed == 0 { admit_new_connections() }
+      if speed == 0 { lobby.admit_new_connections() }
       change(clock, script, (lab, sender, now) => {
         lab.set_speed(sender, now, speed)
         reply.accepted(lab.tunnel, now)
@@ -158,25 +138,6 @@ fn run(edit connection: Connection, clock: TunnelClock, script: Script, request:
     :show_result(number, angle) =>
       reply.recorded(kept_sweep(number).result_at(angle) else fail Refusal.no_result)
   }
-}
-
-// A connection is open before the listener accepts it, and a stop has to bar it too. So this lets
-// the other tasks run until the listener is asking for more and getting none. The time limit keeps
-// a flood of them from holding off the stop.
-fn admit_new_connections() {
-  _stop = Lobby.begin_stop()
-  tasks.limit_waits(1s, () => {
-    loop {
-      (before, was_accepting) = (connection_count(), Lobby.is_accepting())
-
-      // The listener needs a turn to be woken, and another to accept. The third is a spare.
-      for _ in 0..3 {
-        if tasks.sleep(0s) is not :woke { return }
-      }
-
-      if connection_count() == before and (was_accepting or listener.is_draining()) { return }
-    }
-  })
 }
 
 fn record(edit connection: Connection, clock: TunnelClock, seconds: Seconds) -> Report {
@@ -291,10 +252,7 @@ pub fn send_goodbye(socket: net.Conn, reason: listener.EndReason) {
   match reason {
     :full => {
       _ = Net.write(socket, "error full there are too many connections\n")
-
-      // The listener lingers over each one that it turns away, and stops accepting when there are
-      // many. A crowd could then outlast a stop's wait, and get in afterwards.
-      if Lobby.is_stop_waiting() { Net.close(socket) }
+      lobby.turn_away(socket)
     }
     :too_long => _ = Net.write(socket, "error too_long a line can have {max_line_size} bytes\n")
     :draining => _ = Net.write(socket, "error shutting_down the server is stopping\n")
