@@ -2,7 +2,6 @@
 import cores
 import net
 import shared_state
-import tasks
 import server/listener { Connection }
 import ./command { Command }
 import ./lab { Lab, Script }
@@ -10,11 +9,12 @@ import ./lobby
 import ./plan { Plan }
 import ./recording { Recording, Report, Seconds }
 import ./reply
-import ./shared_lab { Shared, change, current_tunnel, kept_sweep, sweep_ended, tunnel_changed }
+import ./shared_lab { Shared, change, kept_sweep }
 import ./sweep { Sweep }
 import ./tunnel { Refusal, Tunnel }
 import ./tunnel_clock { TunnelClock }
 import ./units { Time }
+import ./waiting
 import ./wire { Reader, max_line_size }
 
 pub fn handle_connection(edit connection: Connection, clock: TunnelClock) {
@@ -131,7 +131,11 @@ fn run(edit connection: Connection, clock: TunnelClock, script: Script, request:
       reply.blocked(lab.tunnel)
     })
     :wait => reply.settled(
-      wait_for(edit connection, clock, tunnel => tunnel.motion.settled_at()).motion.target
+      waiting.for_tunnel(
+        edit connection,
+        clock,
+        lab => lab.tunnel.motion.settled_at(),
+      ).motion.target
     )
     :sweep(plan) => reply.summary(run_sweep(edit connection, clock, script, plan))
     :show_summary(number) => reply.summary(kept_sweep(number))
@@ -146,11 +150,11 @@ fn record(edit connection: Connection, clock: TunnelClock, seconds: Seconds) -> 
 
   // It's judged by the tunnel as it was when the wait ended, and by the clock.
   claim before recording.Recording.finish(_, tunnel, time) {
-    last wait_for returned tunnel and last TunnelClock.now returned time
+    last waiting.for_tunnel returned tunnel and last TunnelClock.now returned time
   }
 
   pending = shared_state.read(Shared, lab => recording.schedule(lab.tunnel, clock.now(), seconds))
-  at_end = wait_for(edit connection, clock, tunnel => pending.due(tunnel))
+  at_end = waiting.for_tunnel(edit connection, clock, lab => pending.due(lab.tunnel))
   work_out(pending, at_end, clock.now())
 }
 
@@ -194,57 +198,9 @@ fn run_sweep(
       none
     }
 
-    wait_for_step(clock, number, latest.due())
+    waiting.for_step(clock, number, latest.due())
     change(clock, script, (lab, sender, now) => { lab.advance_sweep(sender, now, report) })
   }
-}
-
-// Waits until that time, unless the sweep ends first.
-fn wait_for_step(clock: TunnelClock, number: Int, due: Time) {
-  loop {
-    if listener.is_draining() { fail listener.EndReason.draining }
-    left = clock.until(due)
-    if left <= 0s { return }
-
-    // A shutdown doesn't end this wait, so it's kept short.
-    has_ended = sweep_ended.wait_until(
-      min(left, 500ms),
-      () => shared_state.read(Shared, lab => lab.running_sweep() != number),
-    )
-    if has_ended { return }
-  }
-}
-
-// Waits until the time that `due` gives, which may move as the tunnel changes. Returns the tunnel
-// as it was then.
-fn wait_for(
-  edit connection: Connection,
-  clock: TunnelClock,
-  due: pure fn(Tunnel) -> Time,
-) -> Tunnel {
-  // It looks again after every wait, so a recording is never judged by a tunnel that has changed.
-  claim after Connection.wait_for returned _ { current_tunnel called }
-  claim after Connection.wait_for failed _ { current_tunnel called }
-  claim if succeeds { last current_tunnel returned result }
-
-  wire.flush(edit connection)
-  loop {
-    tunnel = current_tunnel()
-    time = due(tunnel)
-    left = clock.until(time)
-    if left <= 0s { return tunnel }
-    if listener.is_draining() { fail listener.EndReason.draining }
-
-    // A shutdown doesn't end these waits, so they're kept short. The connection's own takes in more
-    // of a long queue meanwhile, but fails once its script has gone.
-    _ = connection.wait_for(tunnel_changed, min(left, 500ms), () => now_due(due) != time) catch _ {
-      _ = tunnel_changed.wait_until(min(clock.until(time), 500ms), () => now_due(due) != time)
-    }
-  }
-}
-
-fn now_due(due: pure fn(Tunnel) -> Time) -> Time {
-  shared_state.read(Shared, lab => due(lab.tunnel))
 }
 
 // The listener calls this whenever a connection ends, unless handle_connection returned normally.
