@@ -24,7 +24,7 @@ pub fn record(edit connection: Connection, clock: TunnelClock, seconds: Seconds)
   }
 
   pending = shared_state.read(Shared, lab => recording.schedule(lab.tunnel, clock.now(), seconds))
-  at_end = waiting.for_tunnel(edit connection, clock, lab => pending.due(lab.tunnel))
+  at_end = waiting.for_tunnel(edit connection, clock, tunnel => pending.due(tunnel))
   work_out(pending, at_end, clock.now())
 }
 
@@ -54,7 +54,7 @@ pub fn run_sweep(
   claim if succeeds { result.state is :done }
 
   wire.flush(edit connection)
-  number = change(clock, script, (lab, sender, now) => { lab.start_sweep(sender, now, plan) })
+  number = change(clock, script, (lab, sender, now) => lab.start_sweep(sender, now, plan))
 
   loop {
     latest = shared_state.read(Shared, lab => lab.follow_sweep(script, number))
@@ -69,6 +69,6 @@ pub fn run_sweep(
     }
 
     waiting.for_step(clock, number, latest.due())
-    change(clock, script, (lab, sender, now) => { lab.advance_sweep(sender, now, report) })
+    change(clock, script, (lab, sender, now) => lab.advance_sweep(sender, now, report))
   }
 }

@@ -130,13 +130,10 @@ fn run(edit connection: Connection, clock: TunnelClock, script: Script, request:
       lab.tunnel.set_blocked(tap, is_blocked)
       reply.blocked(lab.tunnel)
     })
-    :wait => reply.settled(
-      waiting.for_tunnel(
-        edit connection,
-        clock,
-        lab => lab.tunnel.motion.settled_at(),
-      ).motion.target
-    )
+    :wait => {
+      settled = waiting.for_tunnel(edit connection, clock, tunnel => tunnel.motion.settled_at())
+      reply.settled(settled.motion.target)
+    }
     :sweep(plan) => reply.summary(measuring.run_sweep(edit connection, clock, script, plan))
     :show_summary(number) => reply.summary(kept_sweep(number))
     :show_result(number, angle) =>

@@ -2,7 +2,6 @@
 // any wait.
 import shared_state
 import server/listener { Connection }
-import ./lab { Lab }
 import ./shared_lab { Shared, current_tunnel, sweep_ended, tunnel_changed }
 import ./tunnel { Tunnel }
 import ./tunnel_clock { TunnelClock }
@@ -16,7 +15,7 @@ const longest_pause = 500ms
 pub fn for_tunnel(
   edit connection: Connection,
   clock: TunnelClock,
-  due: pure fn(Lab) -> Time,
+  due: pure fn(Tunnel) -> Time,
 ) -> Tunnel {
   // It looks again after every wait, so a recording is never judged by a tunnel that has changed.
   claim after Connection.wait_for returned _ { current_tunnel called }
@@ -34,16 +33,14 @@ pub fn for_tunnel(
       _ = tunnel_changed.wait_until(next_pause(clock, time), () => due_time(due) != time)
     }
   })
-
-  current_tunnel()
 }
 
 // Waits until a sweep's next step can be taken, unless the sweep ends first.
 pub fn for_step(clock: TunnelClock, number: Int, step_at: Time) {
   fail_if_draining()
-  until_due(
+  _ = until_due(
     clock,
-    lab => if lab.running_sweep() == number { step_at } else { 0 },
+    _ => if is_running(number) { step_at } else { 0 },
     time => {
       _ = sweep_ended.wait_until(next_pause(clock, time), () => not is_running(number))
     },
@@ -54,16 +51,19 @@ pub fn for_step(clock: TunnelClock, number: Int, step_at: Time) {
 }
 
 // `pause` is given the time that's due, and should return early if that moves.
-fn until_due(clock: TunnelClock, due: pure fn(Lab) -> Time, pause: fn(Time)) {
+fn until_due(clock: TunnelClock, due: fn(Tunnel) -> Time, pause: fn(Time)) -> Tunnel {
   loop {
-    time = due_time(due)
-    if clock.until(time) <= 0s { return }
+    tunnel = current_tunnel()
+    time = due(tunnel)
+    if clock.until(time) <= 0s { return tunnel }
     fail_if_draining()
     pause(time)
   }
 }
 
-fn due_time(due: pure fn(Lab) -> Time) -> Time { shared_state.read(Shared, lab => due(lab)) }
+fn due_time(due: pure fn(Tunnel) -> Time) -> Time {
+  shared_state.read(Shared, lab => due(lab.tunnel))
+}
 
 fn next_pause(clock: TunnelClock, time: Time) -> Duration { min(clock.until(time), longest_pause) }
 
