@@ -77,10 +77,8 @@ These hold during a sweep just as they do for single commands.
   `speed 0` that's left queued on a closed one bars the same program's new connection.
 - The tunnel keeps running when a script disconnects, and the script takes up a connection until its
   queued commands are done.
-- A script whose machine answers none of TCP's keepalive probes, for two or three real minutes, counts
-  as having left.
-- A script whose unread replies have filled the network's buffers holds up its own commands. After a
-  real minute of that it counts as having left: the lines that have arrived are run, and it's closed.
+- A script counts as having left if its machine is unreachable for too long, or once its unread replies
+  have held it up for a real minute. The lines that have arrived are run, and it's closed.
 - While a stop is waiting, a connection that's told `error full` is closed at once, so a reset may follow.
 
 ### How commands are written

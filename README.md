@@ -1,27 +1,66 @@
 # Wind Tunnel Turntable
 
-A TCP server that plays a wind tunnel's fan, turntable and drifting pressure scanner. Scripts turn a
-model tower through the compass, and get its force, twist and peak suction from 96 pressure taps.
-Only settled, freshly zeroed measurements are accepted.
+Wind engineers test a skyscraper by turning a scale model in a wind tunnel, and measuring the pressure
+at small holes in it, called taps. This TCP server plays the tunnel's fan, its turntable and its
+drifting pressure sensors, with a made-up pressure pattern for a tower that has 96 taps. A script
+connects, chooses winds, and gets the tower's force, twist and peak suction. The server only accepts
+measurements that are settled and freshly zeroed, and refuses a wind that would overload the model.
+
+## Run a sweep
+A sweep records the wind from a range of directions, and finds the worst loads. Run this in bash, from
+the project's folder. After the build, it takes about seven seconds:
 
     stet build
-    tmp/main --listen 127.0.0.1:9000 --time-scale 10
-
-`--time-scale` runs the tunnel 1 to 100 times faster than real time, and `--seed` picks other sensors.
-Anyone who can reach the port can drive the tunnel, and nothing is saved. Try it from bash:
-
+    tmp/main --listen 127.0.0.1:9000 --time-scale 10 &
+    sleep 1
     exec 3<>/dev/tcp/127.0.0.1/9000
-    printf '%s\n' record zero 'speed 25' 'angle 22.5' 'speed 20' record >&3
-    head -n 6 <&3
+    printf '%s\n' 'sweep 20 0 80 40 10' 'result 1 40' >&3
+    head -n 2 <&3
+    exec 3>&-
+    kill $!
 
-The wind is gusty, so the last line's numbers vary a little:
+That starts the server and connects to it. It asks for a wind of 20 m/s from 0 to 80 degrees, in steps
+of 40, with a recording of 10 seconds at each. Then it asks for the recording at 40 degrees, prints both
+replies, disconnects and stops the server. The wind is gusty, so your loads will differ a little, and the
+peak may be at another tap:
 
-    refused not_zeroed the sensors haven't been zeroed
-    ok zero_expires_in=600.0
-    refused overload 25.0 m/s is over the limit of 22.3 m/s at 0.0 degrees
-    ok speed=0.0 angle=22.5 settles_in=5.3
-    ok speed=20.0 angle=22.5 settles_in=15.3
-    ok speed=20.0 angle=22.5 force_n=22.321 force_east_n=-3.865 force_north_n=-21.984 twist_nm=0.1040 peak_suction_pa=322.4 peak_tap=W6D substituted=N5B,E2D
+    listening on 127.0.0.1:9000
+    ok sweep=1 state=done speed=20.0 from=0.0 step=40.0 seconds=10 recorded=3 directions=3 zeros=1 force_n=24.012 force_angle=0.0 twist_nm=-0.1794 twist_angle=80.0 peak_suction_pa=519.6 peak_angle=80.0 peak_tap=N6D substituted=N5B,E2D
+    ok speed=20.0 angle=40.0 force_n=19.446 force_east_n=-7.490 force_north_n=-17.946 twist_nm=0.1099 peak_suction_pa=254.0 peak_tap=W6D substituted=N5B,E2D
+
+The first reply says that sweep number 1 recorded all three directions, and zeroed the sensors once.
+- The largest force was 24.0 newtons, in the wind from 0 degrees, which is north.
+- The largest twist was 0.18 newton meters, at 80 degrees. The minus sign means counterclockwise.
+- The deepest suction was 520 pascals, also at 80 degrees. It was at tap N6D, at the top of the north face.
+- Taps N5B and E2D are blocked, so their pressures were filled in from their neighbors.
+
+The second reply gives the loads at 40 degrees alone. Its east and north forces are negative, since that
+wind pushes the tower to the west and the south.
+
+`--listen` is required. `--time-scale` runs the tunnel 1 to 100 times as fast as real time, and `--seed`
+picks other sensors. Anyone who can reach the port can drive the tunnel, and nothing is saved.
+
+## Before you go in to the model
+**Send `speed 0` and then `wait`, and get `ok` for both.** The fan takes time to slow, and a turn that was
+accepted before the stop still finishes. Don't rely on a script or a sweep having ended: a script's
+queued commands run after it leaves, and an interrupted sweep can leave the fan running.
+
+**Your stop bars the other scripts that are connected,** so they can't start the fan, turn the table or
+change the model's rating. **Anyone who connects afterwards can do all three,** including a barred script
+that connects again. If new connections are flooding in, the stop waits at most a real second for them,
+and one that's still queued after that isn't barred.
+
+**Keep a connection open for an emergency stop, and send a command on it,** such as `status`. A full
+server can turn a new connection away with `error full`, and then its stop does nothing. Idle connections
+keep their places, so they can fill the server. But one that has never sent a command may be closed to
+make room.
+
+**A machine that's unreachable for two or three real minutes loses its connection,** as a sleeping laptop
+would. So check that your emergency connection still answers before you rely on it.
+
+**Keep that connection free, and read its replies.** Its commands run in order, so a stop would wait
+behind a `wait`, a recording or a sweep. If unread replies fill the network's buffers, they can hold up
+its stop for a real minute.
 
 ## Protocol
 Each command is a line, and gets one line back: `ok` with `key=value` fields, `refused CODE reason`
@@ -45,56 +84,11 @@ done. Times are in the tunnel's seconds.
 | `result NUMBER DEGREES` | Shows one of a sweep's recordings, as `record` words it | `no_result` |
 
 A recording is refused at once if the zero won't do, or else if a tap and all its neighbors are blocked.
-Only `interrupted` comes later.
+Such a tap is called isolated. Only `interrupted` comes later.
 
-To zero again, send `speed 0`, `wait` and `zero`. After `error bad_argument` the connection stays
-open. It's closed after `unknown_command`, `too_long`, `full` and `shutting_down`. Silence doesn't close
-it, however long that lasts. But a full server may make room by closing a connection that has never sent
-a command, with `error full`. So **send a command on a connection that you keep for an emergency stop.**
+To zero again, send `speed 0`, `wait` and `zero`.
 
-**A script may leave with commands queued.** Every whole line that has reached the server runs in its
-turn, just as if the script had stayed. A line with no ending isn't run, and nothing runs after
-`unknown_command`, `too_long` or a shutdown. But **the end of a very long queue may never reach the
-server.** Beyond about 64 KB, lines can still be waiting on the script's own machine, which may discard
-them once it has closed. So a script that sends that much should read its replies before it leaves.
-
-**Every `speed 0` is a stop,** even if the fan is already off or slowing. Each other connection that
-was open at that moment is then barred, for as long as it lasts. It's refused any speed above 0, and
-every `angle`, `rating NEWTONS` and `sweep`, as `stopped`, even if that repeats the present value or
-would be an `overload`. That includes a line that it had already sent, and holds even after someone else
-starts the fan. Its other commands still work, including `speed 0`, `record` and `rating` alone. A
-connection's own stop neither bars it nor lifts its bar, so a barred script has to connect again. Anyone
-who connects after a stop can start the fan.
-
-**After a stop, send `wait` and get its reply before you go in to the model.** The fan takes time to
-slow, and a turn that was accepted before the stop still finishes.
-
-**The rating** is the most mean sideways force that the model can take, and `limit`, `speed`, `angle` and
-`sweep` all go by it. It starts at 30 N, and all scripts share it. A new one interrupts a recording or a
-sweep, and leaves the requested speed and angle, the zero, the taps and the results alone. It's refused
-as `overload` if the requested or the actual speed is over the limit that it would give, so slow the fan
-and `wait` before you lower it. The end of a sweep only tells the fan to stop, so `wait` then too.
-
-The tower is 160 mm from east to west, 80 mm from north to south and 600 mm tall. A tap's name gives
-its face, its row from the ground (1 to 6) and its column (A to D, clockwise from above). Forces are
-means in newtons, along the model's own east and north, and `force_n` is their size. Twist is a mean
-in newton meters, with clockwise from above positive. Peak suction is the deepest single sample at a
-tap that isn't blocked, in pascals below static pressure.
-
-Any number of taps may be filled in, and each is named in `substituted`. **Several blocked taps along an
-edge can put the twist and the peak suction well off,** since the pressure changes fastest there. At
-20 m/s and 10 degrees, blocking the six from E1A up to E6A takes about 15% off the twist, and over 20%
-off the peak suction.
-
-## Sweeps
-This records ten directions for a minute each, which takes a little over a minute at `--time-scale 10`:
-
-    printf '%s\n' 'sweep 20 0 90 10 60' 'result 1 40' >&3
-    head -n 2 <&3
-
-    ok sweep=1 state=done speed=20.0 from=0.0 step=10.0 seconds=60 recorded=10 directions=10 zeros=2 force_n=23.988 force_angle=0.0 twist_nm=-0.1789 twist_angle=80.0 peak_suction_pa=519.6 peak_angle=10.0 peak_tap=E6A substituted=N5B,E2D
-    ok speed=20.0 angle=40.0 force_n=19.433 force_east_n=-7.492 force_north_n=-17.931 twist_nm=0.1091 peak_suction_pa=253.6 peak_tap=W6D substituted=N5B,E2D
-
+### Sweeps
 The directions are FROM and every STEP degrees clockwise, through north if need be, up to and including
 TO. There can be up to 360, and SPEED and STEP must be above 0. A sweep is refused at once if its script
 is barred, or else if one is running, if a direction can't take the speed, or if a tap is isolated.
@@ -111,6 +105,43 @@ Sweeps are numbered from 1, and any connection can read the latest 20 until the 
 summary's `state` is `running`, `done`, `stopped` or `interrupted`, and it ends after `zeros` while
 nothing is recorded. The rest gives the largest force, the twist of largest size and the deepest
 suction, each with its direction. They're compared as printed, and the one recorded first wins a tie.
+
+### Connections
+After `error bad_argument` the connection stays open. It's closed after `unknown_command`, `too_long`,
+`full` and `shutting_down`. Silence alone doesn't close it, however long that lasts.
+
+**A script may leave with commands queued.** Every whole line that has reached the server runs in its
+turn, just as if the script had stayed. A line with no ending isn't run, and nothing runs after
+`unknown_command`, `too_long` or a shutdown. But **the end of a very long queue may never reach the
+server.** Beyond about 64 KB, lines can still be waiting on the script's own machine, which may discard
+them once it has closed. So a script that sends that much should read its replies before it leaves.
+
+### Stops
+**Every `speed 0` is a stop,** even if the fan is already off or slowing. Each other connection that
+was open at that moment is then barred, for as long as it lasts. It's refused any speed above 0, and
+every `angle`, `rating NEWTONS` and `sweep`, as `stopped`, even if that repeats the present value or
+would be an `overload`. That includes a line that it had already sent, and holds even after someone else
+starts the fan. Its other commands still work, including `speed 0`, `record` and `rating` alone. A
+connection's own stop neither bars it nor lifts its bar, so a barred script has to connect again.
+
+### The rating
+The rating is the most mean sideways force that the model can take, and `limit`, `speed`, `angle` and
+`sweep` all go by it. It starts at 30 N, and all scripts share it. A new one interrupts a recording or a
+sweep, and leaves the requested speed and angle, the zero, the taps and the results alone. It's refused
+as `overload` if the requested or the actual speed is over the limit that it would give, so slow the fan
+and `wait` before you lower it. The end of a sweep only tells the fan to stop, so `wait` then too.
+
+### Taps and loads
+The tower is 160 mm from east to west, 80 mm from north to south and 600 mm tall. A tap's name gives
+its face, its row from the ground (1 to 6) and its column (A to D, clockwise from above). Forces are
+means in newtons, along the model's own east and north, and `force_n` is their size. Twist is a mean
+in newton meters, with clockwise from above positive. Peak suction is the deepest single sample at a
+tap that isn't blocked, in pascals below static pressure.
+
+Any number of taps may be filled in, and each is named in `substituted`. **Several blocked taps along an
+edge can put the twist and the peak suction well off,** since the pressure changes fastest there. At
+20 m/s and 10 degrees, blocking the six from E1A up to E6A takes about 15% off the twist, and over 20%
+off the peak suction.
 
 ## What's proved
 Each of these holds within the limits under "Where the proofs stop".
