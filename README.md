@@ -143,108 +143,52 @@ edge can put the twist and the peak suction well off,** since the pressure chang
 20 m/s and 10 degrees, blocking the six from E1A up to E6A takes about 15% off the twist, and over 20%
 off the peak suction.
 
-## What's proved
-Each of these holds within the limits under "Where the proofs stop".
+## What's proved, and what's only tested
+A proof covers every input, and a test covers those that it tries. To check them all, run
+`stet prove --thorough` and then `stet test --thorough --scripts`.
 
-**Commands** (src/tunnel.stet, src/lab.stet, src/talk.stet)
-- A barred script is refused any speed above 0, any angle and any rating as `stopped`.
-- A speed or an angle is refused if the requested speed would be over the requested angle's limit.
-- A rating is refused if the requested or the actual speed is over the limit that it would give.
-- A zero is refused while the air counts as moving.
-- The tunnel's rules refuse those commands for no other reason, and their refusals change nothing.
-- `speed 0` bars every other script that has connected, and neither bars its sender nor lifts its bar.
-  A new connection starts with no bar, and no bar is ever lifted.
-- `speed` and `angle` change only where the fan and the table are going, `zero` only the zero, and
-  `block` and `unblock` only their tap. `rating` changes only the rating, and how the fan and the table
-  get to where they were going. Each may also end a sweep.
-- Repeating a speed, an angle, a rating or a block changes nothing in the tunnel.
-- No other command makes these changes, except that a sweep sets the speed and the angle, and zeroes.
-- After each line the server goes on to read the next, unless it was an unknown command or the server
-  is shutting down. That the read still works once the script has left is only tested.
+**The model isn't overloaded.** It's proved that the actual speed is within the actual angle's limit at
+every moment, even during a turn or after a new rating. A speed, an angle, a rating or a sweep that
+would break a limit is proved to be refused, with nothing changed. It's only tested that those limits
+keep the mean force within the rating and are the highest that do, which is tried for every rating and
+angle.
 
-**Over time, whatever scripts and sweeps do** (src/history.stet, src/motion.stet)
-- After a stop, a new speed above 0, a new angle or a new rating only comes from the script that
-  stopped the fan, or from one that has connected since.
-- A script isn't barred if no other script has sent a change since it connected.
-- The actual speed is within the actual angle's limit at every moment, by the rating at that moment.
-  Neither changes by more than 0.1 in a millisecond, so a turn can't skip an angle.
-- Once `speed 0` has been carried out, the fan is off within 15 seconds, unless it's given a new speed.
-- When a zero was taken, the fan was off and had been for three seconds.
-- The speed and angle were those that a report names, from three seconds before its recording began
-  until it ended.
-- The tunnel settles within 51 seconds of the last new speed, angle or rating. Once it has settled at
-  a speed of 0, the air counts as still.
+**A stop holds.** It's proved that `speed 0` bars every other connected script for good, and that a
+barred script can't start the fan, ask for a turn, set the rating or sweep. It's also proved that the
+fan is off within 15 seconds unless it's given a new speed, and that a script with the tunnel to itself
+is never barred. It's only tested that a stop also bars a connection that's still arriving, or waiting
+for room on a full server.
 
-**Recordings** (src/recording.stet, src/scanner.stet, src/substitution.stet, src/loads.stet)
-- A recording starts exactly when there's a zero that will be at most ten minutes old at its end, and
-  each blocked tap has an open neighbor. It's then accepted exactly when the tunnel is still as it was.
-- Each open tap is read 100 times for each second that was asked for. Its pressure is the mean of all
-  those readings, less its zero, and the report's peak is the deepest reading at any open tap.
-- A report lists exactly the blocked taps. Each gets the mean of its measured neighbors, which is
-  within their range, and measured taps are left alone.
-- A report's east and north forces and its twist count each of those pressures once, times its tap's
-  area, and for twist times its offset. Combining the two forces into `force_n` is only tested.
+**A result is settled and freshly zeroed.** It's proved that a zero is only taken once the fan has been
+off for three seconds, and is at most ten minutes old when a recording ends. The speed and angle that a
+result names are proved to have held from three seconds before its recording until the end. The exact
+rates and times of a move are only tested. So is the rule that a change interrupts a recording at once,
+even if it's undone.
 
-**Sweeps** (src/plan.stet, src/sweep.stet, src/worst.stet, src/lab.stet, src/history.stet)
-- A sweep has as many directions as fit from FROM to TO, and none comes twice. That they start at FROM,
-  go clockwise by STEP and are recorded at SPEED is only tested.
-- It's refused as `stopped` if its script is barred, or else as `busy` if one is running. It's also
-  refused if one of its directions can't take the speed at the present rating, or if a tap is isolated.
-  Those refusals change nothing.
-- Its results are of its directions, once each and in order, and it's `done` exactly when it has them
-  all. Each recording is scheduled for the seconds that were asked for. No step alters a result.
-- If it's left alone, none of its steps is refused, and each zero is followed by a recording. Between
-  recordings, it stops the fan only if the zero wouldn't last through the next. It bars nobody.
-- Once another script has stopped the fan or changed the tunnel, the sweep never runs again, and a step
-  of a sweep that isn't running changes nothing. Ending it leaves the tunnel and its results alone.
-- The worst force, twist and suction are each the largest as printed, ignoring a twist's sign, and the
-  first recording wins a tie. Working out those printed figures is only tested. The taps named are
-  exactly those that were filled in for any of the recordings.
-- The latest 20 sweeps, and no others, can be found by their numbers.
+**Every tap counts, and each one that's filled in is named.** It's proved that a result names exactly
+the blocked taps, and that each gets the mean of its measured neighbors. It's also proved that the east
+and north forces and the twist count each tap's mean pressure once, by its area, and that the peak is
+the deepest reading at an open tap. The taps' areas, places and neighbors are only tested, and so are
+the pressure pattern, the sensors' readings and combining the two forces into `force_n`.
 
-**Where the proofs stop**
-- They're about calls that return, and don't rule out a panic. One in a command would end just that
-  connection.
-- A change only gets `ok` if the tunnel's rule accepted it. But it's only tested that the server then
-  keeps the change, and that it adds no refusal of its own to a command, a recording or a sweep.
-- They take as given the table of speed limits, the taps' areas, offsets and neighbors, and what a
-  sensor reads. They begin at a parsed command, and end at the report that's handed over for wording.
-- The rules under "Over time" need a fresh tunnel at the start, and each change to be a permitted one
-  (`Lab.may_become`). Both are proved, but joining them to the running server is an argument on paper,
-  which assumes that the clock never goes back.
-- To the proofs, a script has connected once the server has taken it from the system's queue. That its
-  commands are then put down to that same connection is only tested.
+**A sweep records each direction once, and gives the worst.** It's proved that a sweep that's left alone
+has no step refused, that it's `done` just when it has one result for each direction, and that its
+summary picks the worst of them. It's also proved that it never runs again once another script has
+stopped the fan or changed the tunnel, and that the latest 20 are kept. It's only tested that its
+directions and speed are those that you asked for, that each step is taken when it's due, and that the
+figures which the summary compares are worked out and rounded correctly.
 
-## What's checked at run time
-- A move doesn't start before the one that it replaces, and a recording isn't accepted before its end.
-- A sweep's report is worked out while its recording runs. It isn't kept before that has ended, or
-  unless it names that recording's speed and angle.
-- Each reading is within the scanner's range.
+**A command that has arrived isn't dropped.** It's proved that the server goes on to read the next line
+after each one, except after an unknown command or in a shutdown. That those lines can still be read
+after a script has left, or after a long silence, is only tested.
 
-## What's only tested
-- That the limits keep the mean force within the rating, and are the highest that do. For all 60
-  ratings, that's tried at the limit of all 3,600 angles, and at every lower speed of 24. Real
-  recordings try 36 angles at 30 N, and 12 at each of four other ratings.
-- That a server starts at 30 N, that `rating` and `limit` show the tunnel's own rating and its limits,
-  and that a higher rating never lowers a limit.
-- The taps' areas, offsets and neighbors, which are tried for every tap.
-- The pressure pattern, and the sensors' drift and gusts, including that a reading is of the right
-  wind and moment, and that a zero takes off a sensor's own error.
-- The exact rates and times of a move, and each reply's units and wording. src/tunnel.tests compares
-  them with a plain model (src/model.tests) over generated runs of commands.
-- That frequent requests don't hold back a turn, or a fan that's speeding up.
-- That a change interrupts a recording at once, and even if it's undone.
-- That a stop also bars a connection that's still in the system's queue, or waiting for room on a full
-  server. The first relies on how tasks take turns. test/stops.py and test/full.py try both on the built
-  server.
-- That a stop in still air interrupts nothing, that the refusal for an isolated tap is sent without a
-  wait, which tap it names, and the order of a recording's refusals.
-- That the server takes each of a sweep's steps when it's due, with its own recording's report, even if
-  its script has left. src/sweep.tests compares a sweep's results and times with the plain model's.
-- That a sweep's script is told at once when it ends early, and the right reason. That `summary` and
-  `result` word the sweep that was asked for, and how their numbers are rounded. test/long_sweep.py
-  checks the summary of 360 directions against their results, on the built server.
-- That a script that leaves has the same effect as one that stays, over generated queues of commands.
-  test/leaving.py closes and resets connections to the built server.
-- The protocol: parsing, the clock, waiting, silence, scripts that race, and shutdown. test/recordings.py
-  runs the built server around the compass, and makes 100 of the longest recordings at once.
+The proofs have these limits:
+- They begin at a command that has been parsed, and end before the reply is worded. Parsing, wording,
+  the clock, scripts that race and shutdown are only tested. It's also only tested that the server puts
+  each command down to the right connection, keeps the changes that the rules accept, and adds no
+  refusals of its own.
+- It's proved that the tunnel starts fresh, and that each change is a permitted one. Joining those facts
+  to a whole run of the server is an argument on paper, which assumes that the clock never goes back.
+- They don't rule out a panic, which in a command would end just that connection. A few rules are
+  checked on every call, and would panic if they were broken. For example, a recording isn't accepted
+  before its end, and each reading has to be within the scanner's range.
