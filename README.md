@@ -155,9 +155,9 @@ angle.
 
 **A stop holds.** It's proved that `speed 0` bars every other connected script for good, and that a
 barred script can't start the fan, ask for a turn, set the rating or sweep. It's also proved that the
-fan is off within 15 seconds unless it's given a new speed, and that a script with the tunnel to itself
-is never barred. It's only tested that a stop also bars a connection that's still arriving, or waiting
-for room on a full server.
+fan is off within 15 seconds of the stop being carried out, unless it's given a new speed, and that a
+script with the tunnel to itself is never barred. It's only tested that a stop also bars a connection
+that's still arriving, or waiting for room on a full server.
 
 **A result is settled and freshly zeroed.** It's proved that a zero is only taken once the fan has been
 off for three seconds, and is at most ten minutes old when a recording ends. The speed and angle that a

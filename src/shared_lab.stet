@@ -42,7 +42,7 @@ pub fn enroll(clock: TunnelClock) -> Script {
   shared_state.change(Shared, (lab, _) => {
     before = lab
     script = lab.connect()
-    lab.end_disturbed_sweep()
+    lab.end_disturbed_sweep()  // There never is one here, but the proof has to allow for any lab.
     must_be_allowed(before, lab, none, clock.now())
     script
   })

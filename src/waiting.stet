@@ -35,7 +35,8 @@ pub fn for_tunnel(
   })
 }
 
-// Waits until a sweep's next step can be taken, unless the sweep ends first.
+// Waits until a sweep's next step can be taken, unless the sweep ends first. No step is taken
+// during a shutdown, even one that's due, so this looks for one both before and after the wait.
 pub fn for_step(clock: TunnelClock, number: Int, step_at: Time) {
   fail_if_draining()
   _ = until_due(
@@ -46,7 +47,6 @@ pub fn for_step(clock: TunnelClock, number: Int, step_at: Time) {
     },
   )
 
-  // No step is taken during a shutdown, even one that has just come due.
   if is_running(number) { fail_if_draining() }
 }
 
